@@ -1,0 +1,15 @@
+# Notes
+
+## Open questions about the spec
+- **What is a metric?** The spec gives a record one id and four numbers, and lists no ids. Here a metric is a part of the service that's watched, from a built-in list, and its four numbers are its *measures*. A metric is worse if any measure is worse, even if another is better.
+- **How do many records become one comparison?** The spec compares two stored numbers. Here each group's mean per record is compared, and a difference counts only if the sets of means that the two groups could truly have had don't overlap. With one record on each side, that's the spec's rule.
+- **Do neighboring 16-bit values differ?** Here they do, since the tie between them rounds to only one of them. So a steady difference of one step counts, and so does ordinary noise that's larger than the rounding. The spec asks for no test of significance, and there is none.
+- **What if a group has no records for a metric?** There are only three verdicts, so it's indistinguishable. So that a silent canary doesn't look healthy, the report says which group has none, and the exit code isn't 0.
+
+## Rules that must always hold
+1. I'm never told that the canary is better or worse if rounding could explain the difference.
+2. A regression that rounding can't explain is always called worse, whatever else improved.
+3. Each number that I pack is stored as the nearest 16-bit value, and a tie goes to the even one.
+4. A record with an unknown metric id is skipped and counted, and never changes a verdict.
+5. Every metric gets exactly one verdict: better, worse or indistinguishable.
+6. A file that's cut short, or holds a number that can't be a measurement, gives me an error and no verdict.

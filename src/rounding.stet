@@ -1,0 +1,58 @@
+// Rounds measurements to 16-bit floats (IEEE 754 binary16), and says what each one could have been.
+import half { F16 }
+
+// The bits of infinity, which every number from 65,520 up rounds to.
+pub const overflow: u16 = 0x7c00
+
+// The bits of a 16-bit float that isn't negative or a NaN. A larger code is a larger number.
+pub type Code = u16 where it <= overflow
+
+// Returns the nearest code, and the even one at a tie.
+pub fn round(number: F64) -> Code {
+  require number >= 0.0
+
+  F16.from_f64(number.abs()).bits()  // `abs` turns -0 into 0.
+}
+
+// Rounds the decimal `text`, whose nearest F64 is `number`.
+//
+// A decimal that's very close to a tie becomes the tie itself as an F64, and rounding that again
+// could go the wrong way. So at a tie, the digits decide.
+pub fn round_decimal(text: Str, number: F64) -> Code {
+  require number >= 0.0
+
+  code = round(number)
+  if code < overflow and number == upper_edge(code) and digits(text) > tie_digits(number) {
+    code + 1
+  } else if code > 0 and number == lower_edge(code) and digits(text) < tie_digits(number) {
+    code - 1
+  } else {
+    code
+  }
+}
+
+// Returns a decimal's significant digits. These sort as the numbers do, unless a power of ten lies
+// between them, and no tie is near one.
+fn digits(decimal: Str) -> Text {
+  (mantissa, _) = decimal.lower_ascii().cut('e')
+  mantissa.replace(".", "").trim_chars(sign_or_zero)
+}
+
+const sign_or_zero = ascii_set("+0")
+
+// A tie is a multiple of 2^-25, so 25 places show all of it.
+fn tie_digits(tie: F64) -> Text { digits(tie.to_fixed(25)) }
+
+// Returns the number that a code stands for. `overflow` counts as 65,536, the next step after the
+// largest finite value, which puts the edge between them in the right place.
+pub inline fn value(code: Code) -> F64 { F64(min(F16.from_bits(code).to_f32(), 65_536.0)) }
+
+// The numbers that round to a code lie between its two edges, which are halfway to its neighbors.
+// No measurement is negative, so the lower edge of zero is zero.
+pub inline fn lower_edge(code: Code) -> F64 { (value(max(code, 1) - 1) + value(code)) * 0.5 }
+
+// `overflow` has no upper edge, and what this returns for it means nothing.
+pub inline fn upper_edge(code: Code) -> F64 { (value(code) + value(min(code + 1, overflow))) * 0.5 }
+
+// Whether the edges themselves round to this code. Ties go to even, so it owns both or neither.
+pub inline fn owns_edges(code: Code) -> Bool { code % 2 == 0 }

@@ -1,0 +1,76 @@
+// The binary format. A file is a series of 10-byte entries, and the first is `header`. The others
+// are records, which have five little-endian 16-bit fields:
+//
+//   metric id, median latency, tail latency, error rate, throughput
+//
+// The header may come again between records, so that files can be joined or appended to. Its first
+// two bytes are reserved, and will never be a metric's id.
+import ./metrics { Measure, Metric }
+import ./rounding { Code }
+
+pub const size = 10
+pub const header = "CANARY v1\n"
+const header_id = 0x4143  // "CA"
+
+// `codes` has one for each Measure.
+pub data Record { metric: Metric, codes: [Code; 4] }
+
+pub type Entry =
+  | known(Record)
+  | unknown_metric
+  | header
+  | other_header       // the start of another version's file, whose records may differ
+  | impossible_number  // a NaN, a negative number, or a fraction above 1
+
+pub fn Record.encode(self) -> [u8; size] {
+  // It reads back the same, unless its error rate is one that can't happen.
+  claim if @codes[2] <= Measure.error_rate.largest_code() { decode(result) == :known(self) }
+
+  var bytes = [u8(0); size]
+  bytes.store_le16(0, @metric.id)
+  bytes.store_le16(2, @codes[0])
+  bytes.store_le16(4, @codes[1])
+  bytes.store_le16(6, @codes[2])
+  bytes.store_le16(8, @codes[3])
+  bytes
+}
+
+pub inline fn decode(bytes: [u8]) -> Entry {
+  require bytes.size == size
+
+  claim never panics
+
+  // Numbers are only ever credited to the metric whose id they came with, and are never altered.
+  claim if result is :known(record) {
+    record.metric.id == field(bytes, 0)
+      and every i in 0..4 { record.codes[i] == field(bytes, i + 1) }
+  }
+
+  // An unknown id is recognized as one, whatever the rest of the record holds.
+  claim (result is :unknown_metric)
+    == (field(bytes, 0) != header_id and every metric: Metric { metric.id != field(bytes, 0) })
+
+  claim (result is :header | :other_header) == (field(bytes, 0) == header_id)
+
+  // A record with a known id is refused exactly when it has a NaN, a sign or an error rate above 1.
+  claim (result is :impossible_number)
+    == ((any metric: Metric { metric.id == field(bytes, 0) })
+      and (field(bytes, 3) > 0x3c00 or any i in 1..5 { field(bytes, i) > 0x7c00 }))
+
+  id = bytes.load_le16(0)
+  metric = Metric.from_id(id) else {
+    if id != header_id { return :unknown_metric }
+    return if bytes == header.bytes { :header } else { :other_header }
+  }
+
+  var codes: [Code; 4] = [0; 4]
+  for i in 0..4 {
+    bits = bytes.load_le16(2 + 2 * i)
+    if bits > Measure.all[i].largest_code() { return :impossible_number }
+    codes[i] = bits
+  }
+
+  :known(Record { metric, codes })
+}
+
+spec fn field(bytes: [u8], index: Int) -> Int { little_endian(bytes[2 * index..2 * index + 2]) }

@@ -1,0 +1,77 @@
+// The set of means that a group's true values could have had, and how two such sets compare.
+//
+// Everything here is an integer, so the comparison adds no rounding of its own.
+import big { Integer }
+
+// Every 16-bit value, and every edge between two of them, is a whole number of these units.
+pub const units_per_one = 1 << 25
+
+// The true values of `count` records add up to between `low` and `high` units.
+pub data Range {
+  count: Int = 0,
+  low: i128 = 0,
+  high: i128? = 0,        // none if a value overflowed, and so could have been any size
+  has_ends: Bool = true,  // whether the total can be exactly `low` or `high`
+}
+
+// Whether the true values could add up to `total / scale` units.
+pub spec fn Range.allows(self, total: Int, scale: Int) -> Bool {
+  scale > 0
+    and if @has_ends { @low * scale <= total } else { @low * scale < total }
+    and if @high is some(high) {
+      if @has_ends { total <= high * scale } else { total < high * scale }
+    }
+}
+
+// Returns the range of two sets of records together.
+pub fn Range.plus(self, other: Range) -> Range {
+  claim result.count == @count + other.count
+
+  // No total that could be true is lost.
+  claim every a: Int, b: Int, scale: Int {
+    if @allows(a, scale) and other.allows(b, scale) { result.allows(a + b, scale) }
+  }
+
+  Range {
+    count: @count + other.count,
+    low: @low + other.low,
+    high: if @high is some(mine) and other.high is some(theirs) { mine + theirs } else { none },
+    has_ends: @has_ends and other.has_ends,
+  }
+}
+
+// Whether both have records, and the highest mean of `a` is short of the lowest mean of `b`.
+pub spec fn lies_below(a: Range, b: Range) -> Bool {
+  high = a.high else return false
+  a.count > 0
+    and b.count > 0
+    and if a.has_ends and b.has_ends {
+      high * b.count < b.low * a.count
+    } else {
+      high * b.count <= b.low * a.count
+    }
+}
+
+pub fn Range.is_below(self, other: Range) -> Bool {
+  claim result == lies_below(self, other)
+
+  high = @high else return false
+  if @count <= 0 or other.count <= 0 { return false }
+
+  // Each side is multiplied by the other's count, since dividing by its own would round.
+  order = product(high, other.count).compare(product(other.low, @count))
+  order < 0 or (order == 0 and not (@has_ends and other.has_ends))
+}
+
+fn product(total: i128, count: Int) -> Integer {
+  claim result.value() == total * count
+
+  Integer.from_i128(total).mul(Integer.from_int(count))
+}
+
+// Whatever the true totals were, the mean of `a` really is less than the mean of `b`.
+pub proof fn true_means_differ(a: Range, b: Range, a_total: Int, b_total: Int, scale: Int) {
+  require lies_below(a, b), a.allows(a_total, scale), b.allows(b_total, scale)
+
+  claim a_total * b.count < b_total * a.count
+}

@@ -1,0 +1,45 @@
+// A plain version of the rounding rules, worked out in integers from the definition of binary16.
+// It shares nothing with the program. Its numbers are in units of 2^-25.
+
+pub const infinity = 0x7c00
+
+pub type Bits = Int where 0 <= it <= infinity
+
+fn value(bits: Int) -> Int {
+  (exponent, fraction) = (bits / 1024, bits % 1024)
+  if exponent == 0 { 2 * fraction } else { (1024 + fraction) << exponent }
+}
+
+// The least and the greatest total of true values, and whether the total can equal those.
+pub data Span { count: Int, least: i128, greatest: i128?, is_closed: Bool }
+
+pub fn span(column: [Int]) -> Span {
+  var least = i128(0), greatest = i128(0)
+  for bits in column {
+    if bits > 0 { least += (value(bits - 1) + value(bits)) / 2 }
+    greatest += (value(bits) + value(bits + 1)) / 2
+  }
+
+  Span {
+    count: column.size,
+    least,
+    greatest: if column.has(infinity) { none } else { greatest },
+    is_closed: column.all(bits => bits % 2 == 0),
+  }
+}
+
+pub data Row { id: Int, bits: [Int; 4] }
+
+pub fn column(rows: [Row], id: Int, index: Int) -> List<Int> {
+  rows.filter(row => row.id == id).map(row => row.bits[index])
+}
+
+pub fn encode(rows: [Row]) -> List<u8> {
+  var bytes = List<u8>()
+  for row in rows {
+    bytes.put_le16(u16(row.id))
+    for bits in row.bits { bytes.put_le16(u16(bits)) }
+  }
+
+  bytes
+}

@@ -1,0 +1,109 @@
+// Adds up a group's records, keeping exact bounds on what their true values were.
+import arrays
+import ./means { Range }
+import ./metrics { Measure, Metric }
+import ./record { Record }
+import ./rounding { Code }
+import ./summary { Summary }
+
+// One metric's records. `ranges` has one for each Measure.
+pub data Totals { stored: Summary = Summary {}, ranges: [Range; 4] = [Range {}; 4] }
+
+pub fn Totals.range(self, measure: Measure) -> Range { @ranges[Int(measure)] }
+pub fn Totals.count(self) -> Int { @ranges[0].count }
+
+fn Totals.add(edit self, other: Totals) {
+  @stored += other.stored
+  for i, range in other.ranges { @ranges[i] = @ranges[i].plus(range) }
+}
+
+pub type Tally {
+  by_metric: [Totals; metric_count] = [Totals {}; metric_count],
+  pub readonly unknown_count: Int = 0,
+}
+
+const metric_count = Metric.all.size
+
+pub fn Tally.new() -> Tally { Tally {} }
+pub fn Tally.totals(self, metric: Metric) -> Totals { @by_metric[Int(metric)] }
+
+pub fn Tally.add(edit self, other: Tally) {
+  for i, totals in other.by_metric { @by_metric[i].add(totals) }
+  @unknown_count += other.unknown_count
+}
+
+pub table Damage    | message: Str {
+  other_header      | "the header of an unknown version"
+  impossible_number | "a number that can't be a measurement"
+}
+
+// `offset` is where the entry starts, in the bytes that were given.
+pub data Damaged { damage: Damage, offset: Int }
+
+// Adds a series of whole entries. After a failure, the tally holds only some of them.
+pub fn Tally.add_entries(edit self, bytes: [u8]) fails Damaged {
+  require bytes.size % record.size == 0
+
+  for start in 0..bytes.size by batch_bytes {
+    batch = bytes[start..min(start + batch_bytes, bytes.size)]
+    @add(tally_batch(batch) catch e { fail Damaged { ..e, offset: start + e.offset } })
+  }
+}
+
+// An edge is a whole number of units, and at most 2^41 of them. An F64 holds every whole number up
+// to 2^53, so a sum of 2^12 edges is exact. A larger batch could round.
+const batch_bytes = (1 << 12) * record.size
+
+simd fn tally_batch(bytes: [u8]) -> Tally fails Damaged {
+  require bytes.size <= batch_bytes
+
+  var sums = [Sums {}; metric_count], unknown_count = 0
+  for offset in 0..=bytes.size - record.size by record.size {
+    match record.decode(bytes[offset..offset + record.size]) {
+      :known(found) => sums[Int(found.metric)].add(found.codes)
+      :unknown_metric => unknown_count += 1
+      :header => {}
+      :other_header => fail Damaged { damage: :other_header, offset }
+      :impossible_number => fail Damaged { damage: :impossible_number, offset }
+    }
+  }
+
+  Tally { by_metric: arrays.map(sums, each_sums => each_sums.totals()), unknown_count }
+}
+
+// One metric's records within a batch.
+type Sums {
+  count: Int = 0,
+  stored: Summary = Summary {},
+  low: Summary = Summary {},
+  high: Summary = Summary {},
+  largest: [Code; 4] = [0; 4],
+  has_ends: [Bool; 4] = [true; 4],
+}
+
+inline fn Sums.add(edit self, codes: [Code; 4]) {
+  @count += 1
+  @stored += Summary.of(measure => rounding.value(codes[Int(measure)]))
+  @low += Summary.of(measure => rounding.lower_edge(codes[Int(measure)]))
+  @high += Summary.of(measure => rounding.upper_edge(codes[Int(measure)]))
+  for i in 0..4 { @largest[i] = max(@largest[i], codes[i]) }
+  for i in 0..4 { @has_ends[i] &= rounding.owns_edges(codes[i]) }
+}
+
+fn Sums.totals(self) -> Totals {
+  var totals = Totals { stored: @stored }
+  for i in 0..4 {
+    totals.ranges[i] = Range {
+      count: @count,
+      low: to_units(@low.values[i]),
+      high: if @largest[i] == rounding.overflow { none } else { to_units(@high.values[i]) },
+      has_ends: @has_ends[i],
+    }
+  }
+
+  totals
+}
+
+fn to_units(sum: F64) -> i128 {
+  (sum * F64(means.units_per_one)).to_int() else panic("a batch's sum is at most 2^53 units")
+}

@@ -12,4 +12,4 @@
 3. Each number that I pack is stored as the nearest 16-bit value, and a tie goes to the even one.
 4. A record with an unknown metric id is skipped and counted, and never changes a verdict.
 5. Every metric gets exactly one verdict: better, worse or indistinguishable.
-6. A file that's cut short, or holds a number that can't be a measurement, gives me an error and no verdict.
+6. A file that ends in the middle of a record, or holds a number that can't be a measurement, gives me an error and no verdict.

@@ -2,14 +2,18 @@
 import cli
 import io
 import system
+import ./group
 import ./lines
 import ./record
+import ./report
 
-// Packs per-second metric summaries into 16-bit records.
+// Packs per-second metric summaries into 16-bit records, and compares canary against baseline.
 data Options { command: Command }
 
 type Command =
   | pack(Pack)  // write a record for each line of METRIC MEDIAN TAIL ERROR_RATE THROUGHPUT
+  // judge each metric, from two folders of .snap files
+  | compare(baseline: cli.File, canary: cli.File)
 
 data Pack { file: cli.File? }
 
@@ -46,9 +50,17 @@ fn pack(file: cli.File?) -> u8 {
   }
 }
 
+fn compare(baseline_folder: Path, canary_folder: Path) -> u8 {
+  baseline = group.read_folder(baseline_folder)
+  canary = group.read_folder(canary_folder)
+  io.write_stdout(report.text(baseline, canary))
+  report.outcome(baseline.tally, canary.tally).exit_code
+}
+
 fn run(command: Command) -> u8 {
   match command {
     :pack(options) => pack(options.file)
+    :compare(baseline, canary) => compare(baseline.path(), canary.path())
   }
 }
 

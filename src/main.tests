@@ -1,5 +1,6 @@
 // These tests run the real main on a simulated machine.
-import server/scenarios { CommandResult, run_command }
+import server/scenarios { CommandResult, run_command, write_file }
+import ./model { Row }
 
 fn with_tool(scene: fn()) { scenarios.run(main, autostart: false, scene) }
 
@@ -11,7 +12,7 @@ test "pack writes a header, and a record for each line that isn't blank" with sc
     expect run_command("pack", input: "") == CommandResult { stdout: "CANARY v1\n" }
     expect run_command("pack", input: "api 2 8 0 32\r\n \napi 2.0001 8 0 32")
       == CommandResult { stdout: "CANARY v1\n{api_record}{api_record}" }
-    scenarios.write_file("in", "api 2 8 0 32\n")
+    write_file("in", "api 2 8 0 32\n")
     expect run_command("pack in") == CommandResult { stdout: "CANARY v1\n{api_record}" }
   })
 }
@@ -35,5 +36,88 @@ test "a wrong command line or a missing file exits with 2" with scenarios {
     expect run_command("").exit_code == 2
     expect run_command("pack x")
       == CommandResult { exit_code: 2, stderr: "canary: \"x\": no such file or folder\n" }
+  })
+}
+
+fn packed(input: Str) -> List<u8> {
+  var bytes = copy record.header.bytes
+  for line in input.lines() { bytes.extend(lines.parse(line).encode()) }
+  bytes
+}
+
+fn compare_files(baseline: [u8], canary: [u8]) -> CommandResult {
+  write_file("old/a.snap", baseline)
+  write_file("new/a.snap", canary)
+  run_command("compare old new")
+}
+
+// Leaves out the indented lines, which give the details.
+fn headings(stdout: Str) -> List<Str> { stdout.lines().filter(line => not line.starts_with(" ")) }
+
+test "compare gives every metric one verdict, from all of a folder's record files" with scenarios {
+  with_tool(() => {
+    unknown = model.encode([Row { id: 99, bits: [0xffff; 4] }])
+    write_file("old/b.snap", packed("api 10 50 0 100\nlogin 10 50 0 100") + packed("cache 1 1 0 1"))
+    write_file("new/notes.txt", "not records")
+    result = compare_files(
+      packed("pages 10 50 0 100\napi 10 50 0 100"),
+      packed("pages 9 50 0 100\napi 10 60 0 100\nlogin 10.001 50 0 100\nsearch 1 1 0 1") + unknown,
+    )
+
+    expect result.exit_code == 1 and result.stderr == ""
+    expect headings(result.stdout) == [
+      "pages: better (records: 1 baseline, 1 canary)",
+      "api: worse (records: 2 baseline, 1 canary)",
+      "login: indistinguishable (records: 1 baseline, 1 canary)",
+      "search: indistinguishable (no baseline records)",
+      "database: indistinguishable (no records)",
+      "cache: indistinguishable (no canary records)",
+      "records skipped for an unknown metric id: 0 baseline, 1 canary",
+      "files and folders ignored for not ending in .snap: 0 baseline, 1 canary",
+    ]
+  })
+}
+
+test "compare exits with 0 only if both groups reported the same metrics" with scenarios {
+  with_tool(() => {
+    (api, both) = (packed("api 10 50 0 100"), packed("api 10 50 0 100\ncache 1 1 0 1"))
+    expect compare_files(api, api).exit_code == 0
+    expect compare_files(api, packed("api 9 50 0 100")).exit_code == 0
+    expect compare_files(both, api).exit_code == 3
+    expect compare_files(api, both).exit_code == 3
+    expect compare_files(packed(""), packed("")).exit_code == 3
+  })
+}
+
+test "a damaged file gives an error and no verdict" with scenarios {
+  with_tool(() => {
+    good = packed("api 10 50 0 100\n".repeat(1000))
+    for (bytes, message) in [
+      (List<u8>(), "byte 0: expected the header CANARY v1"),
+      (copy good[10..], "byte 0: expected the header CANARY v1"),
+      (copy good[..good.size - 1], "byte 10000: an incomplete record"),
+      (concat([good, "CANARY v2\n"]), "byte 10010: the header of an unknown version"),
+      (
+        good + model.encode([Row { id: 2, bits: [0, 0, 0, 0x7e00] }]),
+        "byte 10010: a number that can't be a measurement",
+      ),
+    ] {
+      expect compare_files(good, bytes)
+        == CommandResult { exit_code: 2, stderr: "canary: new/a.snap: {message}\n" }
+    }
+
+    expect run_command("compare old gone")
+      == CommandResult { exit_code: 2, stderr: "canary: \"gone\": no such file or folder\n" }
+  })
+}
+
+test "no damage to a file crashes compare" (position: u8, new_byte: u8?) with scenarios {
+  good = packed("api 10 50 0.5 100\ncache 0 70000 1 65504")
+  var damaged = copy good
+  index = Int(position) % good.size
+  if new_byte is some(byte) { damaged[index] = byte } else { damaged.truncate(index) }
+  with_tool(() => {
+    result = compare_files(good, damaged)
+    expect result.exit_code <= 3 and (result.exit_code == 2) == result.stdout.is_empty()
   })
 }

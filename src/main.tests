@@ -121,3 +121,21 @@ test "no damage to a file crashes compare" (position: u8, new_byte: u8?) with sc
     expect result.exit_code <= 3 and (result.exit_code == 2) == result.stdout.is_empty()
   })
 }
+
+test "the details show each mean, and how far it could truly have moved" with scenarios {
+  with_tool(() => {
+    result = compare_files(
+      packed("pages 2048 80 0 1200\npages 2048 80 0 1200"),
+      packed("pages 2048 80 0 1300\npages 2050 70000 0.5 1300"),
+    )
+
+    expect result.stdout.lines()[..6].join("\n") == """
+      pages: worse (records: 2 baseline, 2 canary)
+        mean of              baseline   canary           true change  verdict
+        median latency (ms)      2048     2049         -0.75 to +2.5  indistinguishable
+        tail latency (ms)          80  >=32800        +32720 to +inf  worse
+        error rate                  0     0.25  +0.24994 to +0.25012  worse
+        throughput (req/s)       1200     1300           +99 to +101  better
+      """
+  })
+}

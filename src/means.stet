@@ -1,6 +1,6 @@
 // The set of means that a group's true values could have had, and how two such sets compare.
 //
-// Everything here is an integer, so the comparison adds no rounding of its own.
+// The comparison is in integers, so it adds no rounding of its own.
 import big { Integer }
 
 // Every 16-bit value, and every edge between two of them, is a whole number of these units.
@@ -38,6 +38,18 @@ pub fn Range.plus(self, other: Range) -> Range {
     high: if @high is some(mine) and other.high is some(theirs) { mine + theirs } else { none },
     has_ends: @has_ends and other.has_ends,
   }
+}
+
+// These two are rounded, so they're only for showing.
+pub fn Range.lowest_mean(self) -> F64 { mean(@low, @count) }
+
+pub fn Range.highest_mean(self) -> F64 {
+  if @high is some(high) { mean(high, @count) } else { F64.infinity() }
+}
+
+fn mean(total: i128, count: Int) -> F64 {
+  Integer.from_i128(total).divide_to_float(product(units_per_one, count))
+    else panic("a mean needs a record")
 }
 
 // Whether both have records, and the highest mean of `a` is short of the lowest mean of `b`.

@@ -1,6 +1,8 @@
 // What `compare` prints, and how the comparison came out as a whole.
+import unicode
 import ./group { Group }
-import ./metrics { Metric }
+import ./metrics { Measure, Metric }
+import ./summary { Summary }
 import ./tally { Tally, Totals }
 import ./verdict
 
@@ -31,7 +33,11 @@ fn metrics_with_records(counted: Tally) -> List<Metric> {
 pub fn text(baseline: Group, canary: Group) -> Text {
   var output = ""
   for metric in Metric.all {
-    output.add(heading(metric, baseline.tally.totals(metric), canary.tally.totals(metric)))
+    (before, after) = (baseline.tally.totals(metric), canary.tally.totals(metric))
+    output.add(heading(metric, before, after))
+    if before.count() > 0 and after.count() > 0 {
+      for line in details(before, after).lines() { output.add("  {line}\n") }
+    }
   }
 
   output.add("records skipped for an unknown metric id: ")
@@ -54,6 +60,49 @@ fn heading(metric: Metric, baseline: Totals, canary: Totals) -> Text {
 
   "{metric.name}: {verdict.of_metric(baseline, canary).name} ({records})\n"
 }
+
+// Returns a table with a row for each measure.
+fn details(baseline: Totals, canary: Totals) -> Text {
+  least_change = lowest_means(canary) - highest_means(baseline)
+  greatest_change = highest_means(canary) - lowest_means(baseline)
+  var rows: List<List<Text>> = [["mean of", "baseline", "canary", "true change", "verdict"]]
+  for measure in Measure.all {
+    rows.push([
+      measure.title,
+      mean_text(baseline, measure),
+      mean_text(canary, measure),
+      "{change_text(least_change.get(measure))} to {change_text(greatest_change.get(measure))}",
+      verdict.of_measure(measure, baseline.range(measure), canary.range(measure)).name,
+    ])
+  }
+
+  unicode.format_table(rows, [:left, :right, :right, :right, :left])
+}
+
+fn lowest_means(totals: Totals) -> Summary { Summary.of(it => totals.range(it).lowest_mean()) }
+fn highest_means(totals: Totals) -> Summary { Summary.of(it => totals.range(it).highest_mean()) }
+
+fn mean_text(totals: Totals, measure: Measure) -> Text {
+  range = totals.range(measure)
+  if range.high is none { return ">={number_text(range.lowest_mean())}" }
+  number_text((totals.stored / F64(totals.count())).get(measure))
+}
+
+fn change_text(change: F64) -> Text {
+  sign = if change > 0.0 { "+" } else if change < 0.0 { "-" } else { "" }
+  if change.is_finite() { "{sign}{number_text(change.abs())}" } else { "{sign}inf" }
+}
+
+// Five significant digits tell any two 16-bit values apart.
+fn number_text(number: F64) -> Text {
+  (digits, exponent) = number.decimal_digits() else panic("a mean is finite")
+  extra = max("{digits}".size - 5, 0)
+  kept = digits.mul_div(1, 10.pow(extra), :half_even) else panic("dropping digits can't overflow")
+  "{F64.from_decimal(kept, exponent + extra)}"
+}
+
+expect [0.0, 12.5, 0.0010004043, 65_504.0, 99.99999, 2.98023e-8].map(number_text).join(" ")
+  == "0 12.5 0.0010004 65504 100 2.9802e-8"
 
 fn counts(baseline: Int, canary: Int) -> Text {
   "{baseline.with_commas()} baseline, {canary.with_commas()} canary"

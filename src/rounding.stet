@@ -55,4 +55,4 @@ pub inline fn lower_edge(code: Code) -> F64 { (value(max(code, 1) - 1) + value(c
 pub inline fn upper_edge(code: Code) -> F64 { (value(code) + value(min(code + 1, overflow))) * 0.5 }
 
 // Whether the edges themselves round to this code. Ties go to even, so it owns both or neither.
-pub inline fn owns_edges(code: Code) -> Bool { code % 2 == 0 }
+pub inline fn owns_edges(code: u16) -> Bool { code % 2 == 0 }

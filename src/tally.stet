@@ -1,5 +1,6 @@
 // Adds up a group's records, keeping exact bounds on what their true values were.
 import arrays
+import hint
 import ./means { Range }
 import ./metrics { Measure, Metric }
 import ./record { Record }
@@ -54,10 +55,19 @@ pub fn Tally.add_entries(edit self, bytes: [u8]) fails Damaged {
 // to 2^53, so a sum of 2^12 edges is exact. A larger batch could round.
 const batch_bytes = (1 << 12) * record.size
 
-simd fn tally_batch(bytes: [u8]) -> Tally fails Damaged {
+fn tally_batch(bytes: [u8]) -> Tally fails Damaged {
   require bytes.size <= batch_bytes
 
-  var sums = [Sums {}; metric_count], unknown_count = 0
+  var sums = [Sums {}; metric_count]
+  unknown_count = add_records(bytes, edit sums)
+  Tally { by_metric: arrays.map(sums, each_sums => each_sums.totals()), unknown_count }
+}
+
+// Returns how many records had an unknown id. This is the hot loop.
+simd fn add_records(bytes: [u8], edit sums: [Sums; metric_count]) -> Int fails Damaged {
+  hint.no_inline()  // Inlined, the loop copies parts of `sums` for every record.
+
+  var unknown_count = 0
   for offset in 0..=bytes.size - record.size by record.size {
     match record.decode(bytes[offset..offset + record.size]) {
       :known(found) => sums[Int(found.metric)].add(found.codes)
@@ -68,7 +78,7 @@ simd fn tally_batch(bytes: [u8]) -> Tally fails Damaged {
     }
   }
 
-  Tally { by_metric: arrays.map(sums, each_sums => each_sums.totals()), unknown_count }
+  unknown_count
 }
 
 // One metric's records within a batch.
@@ -78,16 +88,23 @@ type Sums {
   low: Summary = Summary {},
   high: Summary = Summary {},
   largest: [Code; 4] = [0; 4],
-  has_ends: [Bool; 4] = [true; 4],
+  any_bits: [u16; 4] = [0; 4],  // the bits that any code had, so this is odd if one of them was
 }
 
 inline fn Sums.add(edit self, codes: [Code; 4]) {
   @count += 1
-  @stored += Summary.of(measure => rounding.value(codes[Int(measure)]))
-  @low += Summary.of(measure => rounding.lower_edge(codes[Int(measure)]))
-  @high += Summary.of(measure => rounding.upper_edge(codes[Int(measure)]))
+  var stored = [0.0; 4], low = [0.0; 4], high = [0.0; 4]
+  for i in 0..4 {
+    stored[i] = rounding.value(codes[i])
+    low[i] = rounding.lower_edge(codes[i])
+    high[i] = rounding.upper_edge(codes[i])
+  }
+
+  @stored += Summary { values: stored }
+  @low += Summary { values: low }
+  @high += Summary { values: high }
   for i in 0..4 { @largest[i] = max(@largest[i], codes[i]) }
-  for i in 0..4 { @has_ends[i] &= rounding.owns_edges(codes[i]) }
+  for i in 0..4 { @any_bits[i] |= codes[i] }
 }
 
 fn Sums.totals(self) -> Totals {
@@ -97,7 +114,7 @@ fn Sums.totals(self) -> Totals {
       count: @count,
       low: to_units(@low.values[i]),
       high: if @largest[i] == rounding.overflow { none } else { to_units(@high.values[i]) },
-      has_ends: @has_ends[i],
+      has_ends: rounding.owns_edges(@any_bits[i]),
     }
   }
 

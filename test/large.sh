@@ -1,0 +1,34 @@
+#!/bin/sh
+# Compares a day of records from 95 baseline and 5 canary machines, which is about 500 MB to read.
+set -eu
+
+# Packs a day from one machine, whose api has the given median latency.
+pack_day() {
+  awk -v api="$1" 'BEGIN {
+    split("pages api login search database cache", names)
+    for (second = 0; second < 86400; second++)
+      for (i = 1; i <= 6; i++)
+        print names[i], (i == 2 ? api : 12), 80 + second % 7, second % 5 / 1000, 1200
+  }' | "$PROGRAM" pack
+}
+
+mkdir old new
+pack_day 2048 > old/1.snap
+pack_day 2050 > new/1.snap  # This is the next 16-bit value.
+for machine in $(seq 2 95); do ln old/1.snap "old/$machine.snap"; done
+for machine in $(seq 2 5); do ln new/1.snap "new/$machine.snap"; done
+
+code=0
+"$PROGRAM" compare old new > report || code=$?
+[ "$code" -eq 1 ] || { echo "expected exit code 1, but got $code"; exit 1; }
+
+grep -v '^ ' report > headings
+diff - headings <<'END'
+pages: indistinguishable (records: 8,208,000 baseline, 432,000 canary)
+api: worse (records: 8,208,000 baseline, 432,000 canary)
+login: indistinguishable (records: 8,208,000 baseline, 432,000 canary)
+search: indistinguishable (records: 8,208,000 baseline, 432,000 canary)
+database: indistinguishable (records: 8,208,000 baseline, 432,000 canary)
+cache: indistinguishable (records: 8,208,000 baseline, 432,000 canary)
+records skipped for an unknown metric id: 0 baseline, 0 canary
+END

@@ -13,6 +13,17 @@ pub table Outcome | exit_code: u8 {
 }
 
 pub fn outcome(baseline: Tally, canary: Tally) -> Outcome {
+  claim (result is :some_worse) == any metric: Metric {
+    verdict.of_metric(baseline.totals(metric), canary.totals(metric)) is :worse
+  }
+
+  // The canary never passes while it's silent about a metric that the baseline reports.
+  claim if result is :none_worse {
+    every metric: Metric {
+      if baseline.totals(metric).count() > 0 { canary.totals(metric).count() > 0 }
+    }
+  }
+
   if Metric.all.any(it => verdict.of_metric(baseline.totals(it), canary.totals(it)) is :worse) {
     return :some_worse
   }

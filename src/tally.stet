@@ -1,6 +1,4 @@
 // Adds up a group's records, keeping exact bounds on what their true values were.
-import arrays
-import hint
 import ./means { Range }
 import ./metrics { Measure, Metric }
 import ./record { Record }
@@ -60,13 +58,14 @@ fn tally_batch(bytes: [u8]) -> Tally fails Damaged {
 
   var sums = [Sums {}; metric_count]
   unknown_count = add_records(bytes, edit sums)
-  Tally { by_metric: arrays.map(sums, each_sums => each_sums.totals()), unknown_count }
+  var batch = Tally { unknown_count }
+  for i in 0..metric_count { batch.by_metric[i] = sums[i].totals() }
+  batch
 }
 
-// Returns how many records had an unknown id. This is the hot loop.
+// Returns how many records had an unknown id. This is the hot loop. It's a function of its own
+// because, with `sums` as a local, it copied parts of them for every record.
 simd fn add_records(bytes: [u8], edit sums: [Sums; metric_count]) -> Int fails Damaged {
-  hint.no_inline()  // Inlined, the loop copies parts of `sums` for every record.
-
   var unknown_count = 0
   for offset in 0..=bytes.size - record.size by record.size {
     match record.decode(bytes[offset..offset + record.size]) {

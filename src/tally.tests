@@ -1,4 +1,3 @@
-import arrays
 import random
 import ./model { Bits, Row }
 
@@ -65,7 +64,7 @@ test "several batches of mixed records match the model" {
 test "an unknown record is counted, and changes nothing else" (id: u16, rest: [u16; 4]) {
   if 1 <= id <= 6 or id == 0x4143 { return }
   known = Row { id: 2, bits: [1, 2, 3, 4] }
-  unknown = Row { id, bits: arrays.map(rest, bits => Int(bits)) }
+  unknown = Row { id, bits: [rest[0], rest[1], rest[2], rest[3]] }
   tally = tally_of(model.encode([known, unknown, known]))
   expect tally.unknown_count == 1
   expect tally.by_metric == tally_of(model.encode([known, known])).by_metric

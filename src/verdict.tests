@@ -1,4 +1,3 @@
-import arrays
 import ./record { Record }
 import ./rounding { Code }
 
@@ -6,7 +5,9 @@ import ./rounding { Code }
 fn totals(seconds: [[F64; 4]]) -> Totals {
   var sum = tally.Tally.new()
   for values in seconds {
-    sum.add_entries(Record { metric: :api, codes: arrays.map(values, rounding.round) }.encode())
+    var codes: [Code; 4] = [0; 4]
+    for i in 0..4 { codes[i] = rounding.round(values[i]) }
+    sum.add_entries(Record { metric: :api, codes }.encode())
   }
 
   sum.totals(:api)

@@ -102,8 +102,7 @@ test "a damaged file gives an error and no verdict" with scenarios {
         "byte 10010: a number that can't be a measurement",
       ),
     ] {
-      expect compare_files(good, bytes)
-        == CommandResult { exit_code: 2, stderr: "canary: new/a.snap: {message}\n" }
+      expect compare_files(good, bytes) == refusal("new/a.snap", message)
     }
 
     expect run_command("compare old gone")
@@ -111,14 +110,47 @@ test "a damaged file gives an error and no verdict" with scenarios {
   })
 }
 
-test "no damage to a file crashes compare" (position: u8, new_byte: u8?) with scenarios {
-  good = packed("api 10 50 0.5 100\ncache 0 70000 1 65504")
-  var damaged = copy good
-  index = Int(position) % good.size
-  if new_byte is some(byte) { damaged[index] = byte } else { damaged.truncate(index) }
+fn refusal(name: Str, message: Str) -> CommandResult {
+  CommandResult { exit_code: 2, stderr: "canary: {name}: {message}\n" }
+}
+
+test "a file that's cut inside any entry is refused, in either group" with scenarios {
+  good = packed("api 10 50 0 100") + model.encode([Row { id: 99, bits: [0; 4] }]) + packed("")
   with_tool(() => {
-    result = compare_files(good, damaged)
-    expect result.exit_code <= 3 and (result.exit_code == 2) == result.stdout.is_empty()
+    for size in 10..good.size {
+      if size % 10 == 0 { continue }
+      message = "byte {size - size % 10}: an incomplete record"
+      expect compare_files(good, good[..size]) == refusal("new/a.snap", message)
+      expect compare_files(good[..size], good) == refusal("old/a.snap", message)
+    }
+  })
+}
+
+test "one damaged file among good ones gives an error and no verdict" with scenarios {
+  (good, bad_name) = (packed("api 10 50 0 100"), each("b", "c", "d"))
+  with_tool(() => {
+    for name in ["b", "c", "d"] {
+      write_file("new/{name}.snap", if name == bad_name { good[..19] } else { good[..] })
+    }
+
+    expect compare_files(good, good)
+      == refusal("new/{bad_name}.snap", "byte 10: an incomplete record")
+  })
+}
+
+test "a changed or cut file is refused exactly when it's damaged" (position: u8, new_byte: u8?)
+    with scenarios {
+  good = packed("api 10 50 0.5 100\ncache 0 70000 1 65504") + packed("")
+  var changed = copy good
+  index = Int(position) % good.size
+  if new_byte is some(byte) { changed[index] = byte } else { changed.truncate(index) }
+  with_tool(() => {
+    result = compare_files(good, changed)
+    if model.damage(changed) is some(message) {
+      expect result == refusal("new/a.snap", message)
+    } else {
+      expect result.exit_code is 0 | 1 | 3 and result.stderr == "" and result.stdout != ""
+    }
   })
 }
 

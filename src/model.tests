@@ -1,5 +1,5 @@
-// A plain version of the rounding rules, worked out in integers from the definition of binary16.
-// It shares nothing with the program. Its numbers are in units of 2^-25.
+// A plain version of the format and the rounding rules, worked out in integers from the definition
+// of binary16. It shares nothing with the program. Its numbers are in units of 2^-25.
 
 pub const infinity = 0x7c00
 
@@ -42,4 +42,24 @@ pub fn encode(rows: [Row]) -> List<u8> {
   }
 
   bytes
+}
+
+pub const header = "CANARY v1\n"
+
+// Returns the first thing that's wrong with a file, as `compare` words it.
+pub fn damage(file: [u8]) -> Text? {
+  if not file.starts_with(header) { return "byte 0: expected the header CANARY v1" }
+  for at in 0..file.size by 10 {
+    entry = file.slice(at, at + 10) else return "byte {at}: an incomplete record"
+    if entry.starts_with("CA") and entry != header.bytes {
+      return "byte {at}: the header of an unknown version"
+    }
+
+    fields = entry.chunks(2).map(pair => Int(pair[0]) + 256 * Int(pair[1]))
+    if 1 <= fields[0] <= 6 and (fields.any(bits => bits > infinity) or fields[3] > 0x3c00) {
+      return "byte {at}: a number that can't be a measurement"
+    }
+  }
+
+  none
 }

@@ -1,6 +1,8 @@
 // These tests run the real main on a simulated machine.
+import random { Rng }
 import server/scenarios { CommandResult, run_command, write_file }
 import ./model { Row }
+import ./model_report { Folder }
 
 fn with_tool(scene: fn()) { scenarios.run(main, autostart: false, scene) }
 
@@ -170,4 +172,92 @@ test "the details show each mean, and how far it could truly have moved" with sc
         throughput (req/s)       1200     1300           +99 to +101  better
       """
   })
+}
+
+// Deals the records out among three files, and puts the ignored ones beside them.
+fn write_folder(name: Str, folder: Folder) {
+  for part in 0..3 {
+    rows = folder.rows[folder.rows.size * part / 3..folder.rows.size * (part + 1) / 3]
+    write_file("{name}/{part}.snap", concat([model.header, model.encode(rows)]))
+  }
+
+  for i in 0..folder.ignored_count { write_file("{name}/{i}.snap.old", packed("api 1 1 1 1")) }
+}
+
+fn check_report(baseline: Folder, canary: Folder) {
+  with_tool(() => {
+    write_folder("old", baseline)
+    write_folder("new", canary)
+    result = run_command("compare old new")
+    expected = model_report.report(baseline, canary)
+    expect result.stdout.lines().map(line => line.words().list().join(" ")) == expected.lines
+    expect result.exit_code == expected.exit_code and result.stderr == ""
+  })
+}
+
+// Favors the ends of the format, and the places where the step between values changes.
+fn draw_bits(edit rng: Rng) -> Int {
+  special = [0, 1, 0x3ff, 0x400, 0x800, 0x3c00, 0x6800, 0x7bff, model.infinity]
+  if rng.below(2) == 0 { special[rng.below(special.size)] } else { rng.below(model.infinity) }
+}
+
+// Most values are within a step of their measure's center, where rounding decides the verdict.
+fn draw_folder(edit rng: Rng, ids: [Int], centers: [Int]) -> Folder {
+  var rows = List<Row>()
+  for id in ids {
+    for _ in 0..rng.below(6) {
+      var bits = [0; 4]
+      for i in 0..4 {
+        drawn = match rng.below(12) {
+          0 => draw_bits(edit rng)
+          1 => centers[i] - 1
+          2 => centers[i] + 1
+          else => centers[i]
+        }
+
+        bits[i] = drawn.clamp(0, if i == 2 { 0x3c00 } else { model.infinity })
+      }
+
+      rows.push(Row { id, bits })
+    }
+  }
+
+  rng.shuffle(edit rows)
+  Folder { rows, ignored_count: rng.below(3) }
+}
+
+test "the whole report matches the model's, on drawn records" (seed: u64) with scenarios {
+  var rng = random.new(seed)
+  ids = [0, 1, 2, 3, 4, 5, 6, 7, 0x0102].filter(_ => rng.below(2) == 0)
+  centers = List.filled_by(4, _ => draw_bits(edit rng))
+  check_report(draw_folder(edit rng, ids, centers), draw_folder(edit rng, ids, centers))
+}
+
+test "each group's skipped records and ignored files are counted apart" with scenarios {
+  unknown = Row { id: 7, bits: [0xffff; 4] }
+  check_report(
+    Folder { rows: List.filled(each(0, 2), unknown), ignored_count: each(0, 3) },
+    Folder { rows: List.filled(each(0, 1), unknown), ignored_count: each(0, 4) },
+  )
+}
+
+// Returns a record of the api for each median latency.
+fn with_medians(medians: [Int]) -> Folder {
+  Folder { rows: medians.map(bits => Row { id: 2, bits: [bits, 0, 0, 0] }) }
+}
+
+test "an overflow in either group leaves the true change open on that side" with scenarios {
+  check_report(
+    with_medians([0x3c00, each(0x7bff, model.infinity)]),
+    with_medians([each(0, 0x7bff, model.infinity)]),
+  )
+}
+
+// Subtracting means that were already rounded got the last digits of both of these wrong.
+test "the true change is rounded only once" with scenarios {
+  check_report(with_medians([0x7bff, 0, 0]), with_medians([model.infinity, 1, 3]))
+  check_report(
+    with_medians([0x52cb, 0x52cc, 0x52cc, 0x52cc]),
+    with_medians([0x52cc, 0x52cc, 0x52cc, 0x52cc, 0x52cd]),
+  )
 }

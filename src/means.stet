@@ -40,16 +40,20 @@ pub fn Range.plus(self, other: Range) -> Range {
   }
 }
 
-// These two are rounded, so they're only for showing.
-pub fn Range.lowest_mean(self) -> F64 { mean(@low, @count) }
+// This is rounded, so it's only for showing.
+pub fn Range.lowest_mean(self) -> F64 { to_float(Integer.from_i128(@low), @count) }
 
-pub fn Range.highest_mean(self) -> F64 {
-  if @high is some(high) { mean(high, @count) } else { F64.infinity() }
+// Returns the lowest mean of `other` minus the highest mean of this range, for showing. It's
+// rounded after the subtraction, which would otherwise leave few good digits when the two are
+// close.
+pub fn Range.least_rise_to(self, other: Range) -> F64 {
+  high = @high else return -F64.infinity()
+  rise = product(other.low, @count).sub(product(high, other.count))
+  to_float(rise, i128(@count) * other.count)
 }
 
-fn mean(total: i128, count: Int) -> F64 {
-  Integer.from_i128(total).divide_to_float(product(units_per_one, count))
-    else panic("a mean needs a record")
+fn to_float(units: Integer, divisor: i128) -> F64 {
+  units.divide_to_float(product(divisor, units_per_one)) else panic("a mean needs a record")
 }
 
 // Whether both have records, and the highest mean of `a` is short of the lowest mean of `b`.

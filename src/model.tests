@@ -5,7 +5,7 @@ pub const infinity = 0x7c00
 
 pub type Bits = Int where 0 <= it <= infinity
 
-fn value(bits: Int) -> Int {
+pub fn value(bits: Int) -> Int {
   (exponent, fraction) = (bits / 1024, bits % 1024)
   if exponent == 0 { 2 * fraction } else { (1024 + fraction) << exponent }
 }

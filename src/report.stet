@@ -2,7 +2,6 @@
 import unicode
 import ./group { Group }
 import ./metrics { Measure, Metric }
-import ./summary { Summary }
 import ./tally { Tally, Totals }
 import ./verdict
 
@@ -74,24 +73,20 @@ fn heading(metric: Metric, baseline: Totals, canary: Totals) -> Text {
 
 // Returns a table with a row for each measure.
 fn details(baseline: Totals, canary: Totals) -> Text {
-  least_change = lowest_means(canary) - highest_means(baseline)
-  greatest_change = highest_means(canary) - lowest_means(baseline)
   var rows: List<List<Text>> = [["mean of", "baseline", "canary", "true change", "verdict"]]
   for measure in Measure.all {
+    (before, after) = (baseline.range(measure), canary.range(measure))
     rows.push([
       measure.title,
       mean_text(baseline, measure),
       mean_text(canary, measure),
-      "{change_text(least_change.get(measure))} to {change_text(greatest_change.get(measure))}",
-      verdict.of_measure(measure, baseline.range(measure), canary.range(measure)).name,
+      "{change_text(before.least_rise_to(after))} to {change_text(-after.least_rise_to(before))}",
+      verdict.of_measure(measure, before, after).name,
     ])
   }
 
   unicode.format_table(rows, [:left, :right, :right, :right, :left])
 }
-
-fn lowest_means(totals: Totals) -> Summary { Summary.of(it => totals.range(it).lowest_mean()) }
-fn highest_means(totals: Totals) -> Summary { Summary.of(it => totals.range(it).highest_mean()) }
 
 fn mean_text(totals: Totals, measure: Measure) -> Text {
   range = totals.range(measure)

@@ -1,0 +1,105 @@
+// A plain version of `compare`, in exact fractions. It shares nothing with the program.
+import ./model { Row, Span }
+
+const metrics = ["pages", "api", "login", "search", "database", "cache"]
+const measures = ["median latency (ms)", "tail latency (ms)", "error rate", "throughput (req/s)"]
+
+// All of a folder's records, and how many other files it has.
+pub data Folder { rows: List<Row>, ignored_count: Int = 0 }
+
+// The lines have one space between words, as they would without the table's padding.
+pub data Report { lines: List<Text>, exit_code: Int }
+
+pub fn report(baseline: Folder, canary: Folder) -> Report {
+  var lines = List<Text>(), is_worse = false, is_one_sided = false, is_compared = false
+  for index, name in metrics {
+    id = index + 1
+    before = baseline.rows.count(row => row.id == id)
+    after = canary.rows.count(row => row.id == id)
+    if before == 0 or after == 0 {
+      silent = if before == after { "" } else if before == 0 { "baseline " } else { "canary " }
+      lines.push("{name}: indistinguishable (no {silent}records)")
+      if before != after { is_one_sided = true }
+      continue
+    }
+
+    rows = [0, 1, 2, 3].map(i => {
+      table_row(i, model.column(baseline.rows, id, i), model.column(canary.rows, id, i))
+    })
+
+    verdict = ["worse", "better"].first_where(word => rows.any(row => row.ends_with(word)))
+      else "indistinguishable"
+    lines.push("{name}: {verdict} (records: {before} baseline, {after} canary)")
+    lines.push("mean of baseline canary true change verdict")
+    lines.extend(rows)
+    is_compared = true
+    if verdict == "worse" { is_worse = true }
+  }
+
+  skipped = "{unknown_count(baseline)} baseline, {unknown_count(canary)} canary"
+  lines.push("records skipped for an unknown metric id: {skipped}")
+  if baseline.ignored_count + canary.ignored_count > 0 {
+    ignored = "{baseline.ignored_count} baseline, {canary.ignored_count} canary"
+    lines.push("files and folders ignored for not ending in .snap: {ignored}")
+  }
+
+  Report {
+    lines,
+    exit_code: if is_worse { 1 } else if is_one_sided or not is_compared { 3 } else { 0 },
+  }
+}
+
+fn unknown_count(folder: Folder) -> Int { folder.rows.count(row => row.id < 1 or row.id > 6) }
+
+fn table_row(index: Int, baseline: [Int], canary: [Int]) -> Text {
+  (before, after) = (model.span(baseline), model.span(canary))
+  (rise, fall) = (gap(before, after), gap(after, before))
+  counts = before.count * after.count
+  least = if rise is some(units) { signed(units, counts) } else { "-inf" }
+  greatest = if fall is some(units) { signed(-units, counts) } else { "+inf" }
+
+  // Ranges that touch have a mean in common only if both include their ends.
+  least_gap = if before.is_closed and after.is_closed { 1 } else { 0 }
+  verdict = if (rise else -1) >= least_gap {
+    if index == 3 { "better" } else { "worse" }
+  } else if (fall else -1) >= least_gap {
+    if index == 3 { "worse" } else { "better" }
+  } else {
+    "indistinguishable"
+  }
+
+  "{measures[index]} {mean(baseline)} {mean(canary)} {least} to {greatest} {verdict}"
+}
+
+// The least mean of `upper` minus the greatest of `lower`, multiplied by both counts.
+fn gap(lower: Span, upper: Span) -> i128? {
+  upper.least * lower.count - (try lower.greatest) * upper.count
+}
+
+fn mean(column: [Int]) -> Text {
+  if column.has(model.infinity) {
+    return ">={five_digits(model.span(column).least, column.size)}"
+  }
+
+  five_digits(column.sum(bits => model.value(bits)), column.size)
+}
+
+fn signed(units: i128, count: Int) -> Text {
+  if units == 0 { return "0" }
+  if units > 0 { "+{five_digits(units, count)}" } else { "-{five_digits(-units, count)}" }
+}
+
+// Divides by long division, and rounds a tie to even.
+fn five_digits(units: i128, count: Int) -> Text {
+  if units == 0 { return "0" }
+  divisor = i128(count) * (1 << 25)
+  var dividend = units, places = 0
+  while dividend / divisor < 10_000 {
+    dividend *= 10
+    places += 1
+  }
+
+  (digits, rest) = (dividend / divisor, dividend % divisor)
+  rounded = if 2 * rest + digits % 2 > divisor { digits + 1 } else { digits }
+  "{"{rounded}e-{places}".to_float() else panic("it's a number")}"
+}

@@ -33,7 +33,11 @@ pub fn parse(line: [u8]) -> Record fails Problem {
 
 fn parse_code(word: [u8], measure: Measure) -> Code fails Problem {
   text = word.utf8() else fail :bad_number(measure)
-  number = text.to_float() else fail :bad_number(measure)
+  number = text.parse_float() catch e {
+    if e is not :too_large or text.starts_with("-") { fail :bad_number(measure) }
+    F64.infinity()
+  }
+
   if number < 0.0 or (measure.is_fraction and number > 1.0) { fail :bad_number(measure) }
   rounding.round_decimal(text, number)
 }
@@ -48,3 +52,8 @@ expect parse("api -1 2 0 3") fails :bad_number(:median_latency)
 expect parse("api 1 nan 0 3") fails :bad_number(:tail_latency)
 expect parse("api 1 2 1.0001 3") fails :bad_number(:error_rate)
 expect parse("api 1 2 1 inf") fails :bad_number(:throughput)
+
+// A number that's too large even for an F64 overflows like any other.
+expect parse("api 1e999 0 0 0") == parse("api 65520 0 0 0")
+expect parse("api -1e999 0 0 0") fails :bad_number(:median_latency)
+expect parse("api 0 0 1e999 0") fails :bad_number(:error_rate)

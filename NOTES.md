@@ -20,6 +20,6 @@
 - Every record has the same weight in a mean, whatever its throughput. Records have no time, so the folders should cover the same period. A second with no requests needs numbers too, or no record.
 - The report's numbers are rounded to five digits, and the verdicts aren't. A true change that's shown as starting at 0 is a difference if it can't be exactly 0.
 - `pack` rounds the decimal as it's written, once. It skips blank lines. It stops at a bad line, such as one with an unknown metric's name, and keeps the records before it.
-- `compare` doesn't look in subfolders. It counts them, and files that don't end in `.snap`, as ignored.
+- `compare` doesn't look in subfolders. It counts the files and folders that don't end in `.snap` as ignored, and a folder that does is an error.
 - A `.snap` file that doesn't start with the header, even an empty one, is an error. So is the header of another version anywhere in it, and the id 0x4143 ("CA") is reserved for headers.
 - A `.snap` link that leads out of its folder is an error.

@@ -18,7 +18,21 @@ Problem is Shown {
   }
 }
 
+// Whether no code is nearer to the F64 that `word` spells, if it spells one.
+spec fn stands_for(code: Code, word: [u8]) -> Bool {
+  if word.to_float() is some(number) { rounding.is_a_nearest(number, code) }
+}
+
 pub fn parse(line: [u8]) -> Record fails Problem {
+  claim if succeeds {
+    line.word_list().size == 5
+      and result.metric.name.bytes == line.word_list()[0]
+      and every i in 0..4 { stands_for(result.codes[i], line.word_list()[i + 1]) }
+  }
+
+  // So `compare` never refuses a record that `pack` wrote.
+  claim if succeeds { record.decode(result.encode()) == :known(result) }
+
   [name, median, tail, errors, throughput] = line.words().list() else fail :wrong_word_count
   metric = Metric.all.first_where(it => it.name.bytes == name) else fail :unknown_metric
   codes = [
@@ -32,6 +46,10 @@ pub fn parse(line: [u8]) -> Record fails Problem {
 }
 
 fn parse_code(word: [u8], measure: Measure) -> Code fails Problem {
+  claim if succeeds {
+    stands_for(result, word) and result <= measure.largest_code()
+  }
+
   text = word.utf8() else fail :bad_number(measure)
   number = text.parse_float() catch e {
     if e is not :too_large or text.starts_with("-") { fail :bad_number(measure) }

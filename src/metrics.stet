@@ -25,10 +25,8 @@ pub table Measure | title: Str            | is_fraction: Bool | is_more_better: 
   throughput      | "throughput (req/s)"  | false             | true
 }
 
-const code_of_one: Code = 0x3c00
-
 pub inline fn Measure.largest_code(self) -> Code {
-  if @is_fraction { code_of_one } else { rounding.overflow }
+  if @is_fraction { rounding.one } else { rounding.overflow }
 }
 
-expect rounding.round(1.0) == code_of_one
+expect rounding.round(1.0) == rounding.one

@@ -1,17 +1,46 @@
 // Rounds measurements to 16-bit floats (IEEE 754 binary16), and says what each one could have been.
+part proofs/rounding
+
 import half { F16 }
+import ./binary16
 
 // The bits of infinity, which every number from 65,520 up rounds to.
 pub const overflow: u16 = 0x7c00
+pub const one: u16 = 0x3c00
 
 // The bits of a 16-bit float that isn't negative or a NaN. A larger code is a larger number.
 pub type Code = u16 where it <= overflow
 
-// Returns the nearest code, and the even one at a tie.
+// Whether `code` is the nearest to `number`, and the even one at a tie. This is
+// `binary16.is_within_edges` for an F64, which holds each edge exactly.
+pub spec fn is_nearest(number: F64, code: Code) -> Bool {
+  low = binary16.to_float(binary16.lower_edge(code))
+  high = binary16.to_float(binary16.upper_edge(code))
+  if code % 2 == 0 {
+    low <= number and (code == overflow or number <= high)
+  } else {
+    low < number < high
+  }
+}
+
 pub fn round(number: F64) -> Code {
   require number >= 0.0
 
-  F16.from_f64(number.abs()).bits()  // `abs` turns -0 into 0.
+  claim is_nearest(number, result)
+
+  proof half_rounds_to_nearest(number)
+  half_bits(max(number, negligible))
+}
+
+// This rounds to 0, as all smaller numbers do. Raising those to it keeps -0 out of the conversion.
+const negligible = 1e-10
+
+inline fn half_bits(number: F64) -> u16 { F16.from_f64(number).bits() }
+
+// Whether no code is nearer to `number` than this one. At a tie, that's true of two.
+pub spec fn is_a_nearest(number: F64, code: Code) -> Bool {
+  binary16.to_float(binary16.lower_edge(code)) <= number
+    and (code == overflow or number <= binary16.to_float(binary16.upper_edge(code)))
 }
 
 // Rounds the decimal `text`, whose nearest F64 is `number`.
@@ -21,7 +50,13 @@ pub fn round(number: F64) -> Code {
 pub fn round_decimal(text: Str, number: F64) -> Code {
   require number >= 0.0
 
+  claim is_a_nearest(number, result)
+  claim if number <= 1.0 { result <= one }
+
   code = round(number)
+  proof edges_are_right(checked_edges, code)
+  proof edges_are_right(checked_edges, max(code, 1) - 1)
+  proof edges_are_right(checked_edges, min(code + 1, overflow))
   if code < overflow and number == upper_edge(code) and digits(text) > tie_digits(number) {
     code + 1
   } else if code > 0 and number == lower_edge(code) and digits(text) < tie_digits(number) {

@@ -2,6 +2,8 @@
 //
 // The comparison is in integers, so it adds no rounding of its own.
 import big { Integer }
+import ./binary16
+import ./rounding { Code }
 
 // Every 16-bit value, and every edge between two of them, is a whole number of these units.
 pub const units_per_one = 1 << 25
@@ -12,6 +14,16 @@ pub data Range {
   low: i128 = 0,
   high: i128? = 0,        // none if a value overflowed, and so could have been any size
   has_ends: Bool = true,  // whether the total can be exactly `low` or `high`
+}
+
+// Whether this is the range of the records that stored these codes. truth.stet shows that it then
+// allows every total that could be true, and no other.
+pub spec fn Range.is_range_of(self, codes: [Code]) -> Bool {
+  @count == codes.size
+    and @low == codes.sum(code => binary16.lower_edge(code))
+    and (@high is none) == codes.has(rounding.overflow)
+    and if @high is some(high) { high == codes.sum(code => binary16.upper_edge(code)) }
+    and @has_ends == every code in codes { code % 2 == 0 }
 }
 
 // Whether the true values could add up to `total / scale` units.
@@ -30,6 +42,10 @@ pub fn Range.plus(self, other: Range) -> Range {
   // No total that could be true is lost.
   claim every a: Int, b: Int, scale: Int {
     if @allows(a, scale) and other.allows(b, scale) { result.allows(a + b, scale) }
+  }
+
+  claim every a: List<Code>, b: List<Code> {
+    if @is_range_of(a) and other.is_range_of(b) { result.is_range_of(a + b) }
   }
 
   Range {

@@ -3,6 +3,7 @@ part proofs/rounding
 
 import half { F16 }
 import ./binary16
+import ./means
 
 // The bits of infinity, which every number from 65,520 up rounds to.
 pub const overflow: u16 = 0x7c00
@@ -88,6 +89,23 @@ pub inline fn lower_edge(code: Code) -> F64 { (value(max(code, 1) - 1) + value(c
 
 // `overflow` has no upper edge, and what this returns for it means nothing.
 pub inline fn upper_edge(code: Code) -> F64 { (value(code) + value(min(code + 1, overflow))) * 0.5 }
+
+// Returns a code's lower and upper edge as whole units, which can be added up exactly. Looking them
+// up as a pair is faster than converting each one.
+pub inline fn edge_units(code: Code) -> [Int; 2] {
+  claim result[0] == binary16.lower_edge(code) and result[1] == binary16.upper_edge(code)
+
+  proof edges_are_right(checked_edges, code)
+  var pair = [0; 2]
+  for side in 0..2 { pair[side] = edge_table[Int(code) + side] }
+  pair
+}
+
+// A code's upper edge is the next one's lower edge.
+const edge_table: List<Int> = List.filled_by(overflow + 2, i => {
+  edge = if i == 0 { lower_edge(0) } else { upper_edge(u16(i - 1)) }
+  Int(edge * F64(means.units_per_one))
+})
 
 // Whether the edges themselves round to this code. Ties go to even, so it owns both or neither.
 pub inline fn owns_edges(code: u16) -> Bool { code % 2 == 0 }

@@ -49,8 +49,8 @@ pub fn Tally.add_entries(edit self, bytes: [u8]) fails Damaged {
   }
 }
 
-// An edge is a whole number of units, and at most 2^41 of them. An F64 holds every whole number up
-// to 2^53, so a sum of 2^12 edges is exact. A larger batch could round.
+// A value or an edge is a whole number of units, and at most 2^41 of them. So a sum of 2^12 is at
+// most 2^53, which both an Int and an F64 hold exactly.
 const batch_bytes = (1 << 12) * record.size
 
 fn tally_batch(bytes: [u8]) -> Tally fails Damaged {
@@ -84,24 +84,23 @@ simd fn add_records(bytes: [u8], edit sums: [Sums; metric_count]) -> Int fails D
 type Sums {
   count: Int = 0,
   stored: Summary = Summary {},
-  low: Summary = Summary {},
-  high: Summary = Summary {},
+  edges: [[Int; 2]; 4] = [[0; 2]; 4],  // each measure's lower and upper edges, in units
   largest: [Code; 4] = [0; 4],
   any_bits: [u16; 4] = [0; 4],  // the bits that any code had, so this is odd if one of them was
 }
 
 inline fn Sums.add(edit self, codes: [Code; 4]) {
   @count += 1
-  var stored = [0.0; 4], low = [0.0; 4], high = [0.0; 4]
+  var stored = [0.0; 4]
+  for i in 0..4 { stored[i] = rounding.value(codes[i]) }
+  @stored += Summary { values: stored }
   for i in 0..4 {
-    stored[i] = rounding.value(codes[i])
-    low[i] = rounding.lower_edge(codes[i])
-    high[i] = rounding.upper_edge(codes[i])
+    edges = rounding.edge_units(codes[i])
+
+    // These never wrap within a batch, and a test for that would keep them out of vectors.
+    for side in 0..2 { @edges[i][side] +%= edges[side] }
   }
 
-  @stored += Summary { values: stored }
-  @low += Summary { values: low }
-  @high += Summary { values: high }
   for i in 0..4 { @largest[i] = max(@largest[i], codes[i]) }
   for i in 0..4 { @any_bits[i] |= codes[i] }
 }
@@ -111,15 +110,11 @@ fn Sums.totals(self) -> Totals {
   for i in 0..4 {
     totals.ranges[i] = Range {
       count: @count,
-      low: to_units(@low.values[i]),
-      high: if @largest[i] == rounding.overflow { none } else { to_units(@high.values[i]) },
+      low: @edges[i][0],
+      high: if @largest[i] == rounding.overflow { none } else { @edges[i][1] },
       has_ends: rounding.owns_edges(@any_bits[i]),
     }
   }
 
   totals
-}
-
-fn to_units(sum: F64) -> i128 {
-  (sum * F64(means.units_per_one)).to_int() else panic("a batch's sum is at most 2^53 units")
 }

@@ -17,6 +17,8 @@ fn is_right_at_edge(code: Code) -> Bool {
 fn has_right_edges(code: Code) -> Bool {
   lower_edge(code) == binary16.to_float(binary16.lower_edge(code))
     and upper_edge(code) == edge_above(code)
+    and edge_table[code] == binary16.lower_edge(code)
+    and edge_table[Int(code) + 1] == binary16.upper_edge(code)
     and lower_edge(code) < upper_edge(code)
     and (code <= one or lower_edge(code) > 1.0)
     and (code == overflow or upper_edge(code) == lower_edge(code + 1))

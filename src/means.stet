@@ -44,9 +44,7 @@ pub fn Range.plus(self, other: Range) -> Range {
     if @allows(a, scale) and other.allows(b, scale) { result.allows(a + b, scale) }
   }
 
-  claim every a: List<Code>, b: List<Code> {
-    if @is_range_of(a) and other.is_range_of(b) { result.is_range_of(a + b) }
-  }
+  claim result.is_sum_of(self, other)
 
   Range {
     count: @count + other.count,
@@ -54,6 +52,23 @@ pub fn Range.plus(self, other: Range) -> Range {
     high: if @high is some(mine) and other.high is some(theirs) { mine + theirs } else { none },
     has_ends: @has_ends and other.has_ends,
   }
+}
+
+pub spec fn Range.is_sum_of(self, a: Range, b: Range) -> Bool {
+  @count == a.count + b.count
+    and @low == a.low + b.low
+    and @has_ends == (a.has_ends and b.has_ends)
+    and if a.high is some(x) and b.high is some(y) {
+      @high is some(high) and high == x + y
+    } else {
+      @high is none
+    }
+}
+
+pub proof fn ranges_join(a: Range, b: Range, sum: Range, first: [Code], second: [Code]) {
+  require sum.is_sum_of(a, b), a.is_range_of(first), b.is_range_of(second)
+
+  claim sum.is_range_of(first + second)
 }
 
 // This is rounded, so it's only for showing.

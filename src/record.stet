@@ -22,6 +22,8 @@ pub type Entry =
   | other_header       // the start of another version's file, whose records may differ
   | impossible_number  // a NaN, a negative number, or a fraction above 1
 
+pub spec fn Entry.is_damaged(self) -> Bool { self is :other_header | :impossible_number }
+
 pub fn Record.encode(self) -> [u8; size] {
   // It reads back the same, unless its error rate is one that can't happen.
   claim if @codes[2] <= Measure.error_rate.largest_code() { decode(result) == :known(self) }
@@ -51,6 +53,7 @@ pub inline fn decode(bytes: [u8]) -> Entry {
     == (field(bytes, 0) != header_id and every metric: Metric { metric.id != field(bytes, 0) })
 
   claim (result is :header | :other_header) == (field(bytes, 0) == header_id)
+  claim (result is :header) == (bytes == header.bytes)
 
   // A record with a known id is refused exactly when it has a NaN, a sign or an error rate above 1.
   claim (result is :impossible_number)
@@ -74,3 +77,50 @@ pub inline fn decode(bytes: [u8]) -> Entry {
 }
 
 spec fn field(bytes: [u8], index: Int) -> Int { little_endian(bytes[2 * index..2 * index + 2]) }
+
+// Returns each whole entry in `bytes`.
+pub spec fn entries(bytes: [u8]) -> [Entry] {
+  decreases bytes.size
+  claim result.size == bytes.size / size
+
+  if bytes.size < size { return [] }
+  [decode(bytes[..size])] + entries(bytes[size..])
+}
+
+pub proof fn entries_join(first: [u8], second: [u8]) {
+  require first.size % size == 0
+
+  claim entries(first + second) == entries(first) + entries(second)
+
+  if first.size > 0 {
+    entries_join(first[size..], second)
+    prove (first + second)[..size] == first[..size]
+    prove (first + second)[size..] == first[size..] + second
+  }
+}
+
+// For a loop that has reached `from`, and is about to take the entries up to `to`.
+pub proof fn entries_split(bytes: [u8], from: Int, to: Int) {
+  require 0 <= from <= to <= bytes.size, from % size == 0, to % size == 0
+
+  claim entries(bytes[..to]) == entries(bytes[..from]) + entries(bytes[from..to])
+  claim entries(bytes) == entries(bytes[..to]) + entries(bytes[to..])
+
+  entries_join(bytes[..from], bytes[from..to])
+  entries_join(bytes[..to], bytes[to..])
+  prove bytes[..from] + bytes[from..to] == bytes[..to]
+  prove bytes[..to] + bytes[to..] == bytes
+}
+
+// Returns what one metric's records stored for the measure with this index.
+pub spec fn column(found: [Entry], metric: Metric, index: Int) -> [Code] {
+  claim result.size <= found.size
+
+  found
+    .filter(entry => entry is :known(record) and record.metric == metric)
+    .map(entry => code_in(entry, index))
+}
+
+spec fn code_in(entry: Entry, index: Int) -> Code {
+  if entry is :known(record) and 0 <= index < 4 { record.codes[index] } else { 0 }
+}

@@ -1,7 +1,10 @@
 // Adds up a group's records, keeping exact bounds on what their true values were.
+part proofs/tally
+
+import ./binary16
 import ./means { Range }
 import ./metrics { Measure, Metric }
-import ./record { Record }
+import ./record { Entry }
 import ./rounding { Code }
 import ./summary { Summary }
 
@@ -11,7 +14,13 @@ pub data Totals { stored: Summary = Summary {}, ranges: [Range; 4] = [Range {}; 
 pub fn Totals.range(self, measure: Measure) -> Range { @ranges[Int(measure)] }
 pub fn Totals.count(self) -> Int { @ranges[0].count }
 
+pub spec fn Totals.are_totals_of(self, entries: [Entry], metric: Metric) -> Bool {
+  every i in 0..4 { @ranges[i].is_range_of(record.column(entries, metric, i)) }
+}
+
 fn Totals.add(edit self, other: Totals) {
+  claim @is_sum_of(old self, other)
+
   @stored += other.stored
   for i, range in other.ranges { @ranges[i] = @ranges[i].plus(range) }
 }
@@ -19,16 +28,57 @@ fn Totals.add(edit self, other: Totals) {
 pub type Tally {
   by_metric: [Totals; metric_count] = [Totals {}; metric_count],
   pub readonly unknown_count: Int = 0,
+  pub readonly entries: ProofOnly<List<Entry>> = proof_only([]),  // all that has been added
 }
+  // Each range is that of its own metric's records, and nothing else has a part in it.
+  claim every metric: Metric {
+    every i in 0..4 {
+      @by_metric[Int(metric)].ranges[i].is_range_of(record.column(@entries, metric, i))
+    }
+  }
+
+  claim @unknown_count == @entries.count(entry => entry is :unknown_metric)
 
 const metric_count = Metric.all.size
 
-pub fn Tally.new() -> Tally { Tally {} }
+pub fn Tally.new() -> Tally {
+  claim result.entries == []
+
+  Tally {}
+}
+
 pub fn Tally.totals(self, metric: Metric) -> Totals { @by_metric[Int(metric)] }
 
 pub fn Tally.add(edit self, other: Tally) {
-  for i, totals in other.by_metric { @by_metric[i].add(totals) }
+  claim @entries == old @entries + other.entries
+
+  for i, totals in other.by_metric {
+    invariant every k in 0..metric_count {
+      if k < i {
+        @by_metric[k].is_sum_of(old @by_metric[k], other.by_metric[k])
+      } else {
+        @by_metric[k].ranges == old @by_metric[k].ranges
+      }
+    }
+
+    @by_metric[i].add(totals)
+  }
+
+  prove every metric: Metric {
+    @by_metric[Int(metric)].are_totals_of(@entries + other.entries, metric)
+  } by {
+    totals_join(
+      old @by_metric[Int(metric)],
+      other.by_metric[Int(metric)],
+      @by_metric[Int(metric)],
+      @entries,
+      other.entries,
+      metric,
+    )
+  }
+
   @unknown_count += other.unknown_count
+  @entries = proof_only(@entries + other.entries)
 }
 
 pub table Damage    | message: Str {
@@ -43,8 +93,15 @@ pub data Damaged { damage: Damage, offset: Int }
 pub fn Tally.add_entries(edit self, bytes: [u8]) fails Damaged {
   require bytes.size % record.size == 0
 
+  claim fails == record.entries(bytes).any(entry => entry.is_damaged())
+  claim if succeeds { @entries == old @entries + record.entries(bytes) }
+
   for start in 0..bytes.size by batch_bytes {
+    invariant @entries == old @entries + record.entries(bytes[..start])
+    invariant not record.entries(bytes[..start]).any(entry => entry.is_damaged())
+
     batch = bytes[start..min(start + batch_bytes, bytes.size)]
+    proof record.entries_split(bytes, start, start + batch.size)
     @add(tally_batch(batch) catch e { fail Damaged { ..e, offset: start + e.offset } })
   }
 }
@@ -54,20 +111,49 @@ pub fn Tally.add_entries(edit self, bytes: [u8]) fails Damaged {
 const batch_bytes = (1 << 12) * record.size
 
 fn tally_batch(bytes: [u8]) -> Tally fails Damaged {
-  require bytes.size <= batch_bytes
+  require bytes.size <= batch_bytes, bytes.size % record.size == 0
+
+  claim fails == record.entries(bytes).any(entry => entry.is_damaged())
+  claim if succeeds { result.entries == record.entries(bytes) }
 
   var sums = [Sums {}; metric_count]
   unknown_count = add_records(bytes, edit sums)
-  var batch = Tally { unknown_count }
-  for i in 0..metric_count { batch.by_metric[i] = sums[i].totals() }
-  batch
+  var by_metric = [Totals {}; metric_count]
+  for i in 0..metric_count {
+    invariant every k in 0..i { by_metric[k].come_from(sums[k]) }
+
+    by_metric[i] = sums[i].totals()
+  }
+
+  prove every metric: Metric {
+    by_metric[Int(metric)].are_totals_of(record.entries(bytes), metric)
+  } by {
+    sums_give_totals(sums[Int(metric)], by_metric[Int(metric)], record.entries(bytes), metric)
+  }
+
+  Tally { by_metric, unknown_count, entries: proof_only(record.entries(bytes)) }
 }
 
 // Returns how many records had an unknown id. This is the hot loop. It's a function of its own
 // because, with `sums` as a local, it copied parts of them for every record.
 simd fn add_records(bytes: [u8], edit sums: [Sums; metric_count]) -> Int fails Damaged {
+  proved require bytes.size <= batch_bytes, bytes.size % record.size == 0, are_sums_of(sums, [])
+
+  claim fails == record.entries(bytes).any(entry => entry.is_damaged())
+  claim if succeeds {
+    are_sums_of(sums, record.entries(bytes))
+      and result == record.entries(bytes).count(entry => entry is :unknown_metric)
+  }
+
   var unknown_count = 0
   for offset in 0..=bytes.size - record.size by record.size {
+    invariant are_sums_of(sums, record.entries(bytes[..offset]))
+    invariant unknown_count
+      == record.entries(bytes[..offset]).count(entry => entry is :unknown_metric)
+    invariant not record.entries(bytes[..offset]).any(entry => entry.is_damaged())
+
+    proof record.entries_split(bytes, offset, offset + record.size)
+    spec before = sums
     match record.decode(bytes[offset..offset + record.size]) {
       :known(found) => sums[Int(found.metric)].add(found.codes)
       :unknown_metric => unknown_count += 1
@@ -75,6 +161,8 @@ simd fn add_records(bytes: [u8], edit sums: [Sums; metric_count]) -> Int fails D
       :other_header => fail Damaged { damage: :other_header, offset }
       :impossible_number => fail Damaged { damage: :impossible_number, offset }
     }
+
+    proof sums_follow(before, sums, bytes, offset)
   }
 
   unknown_count
@@ -90,6 +178,8 @@ type Sums {
 }
 
 inline fn Sums.add(edit self, codes: [Code; 4]) {
+  claim @is_one_more_than(old self, codes)
+
   @count += 1
   var stored = [0.0; 4]
   for i in 0..4 { stored[i] = rounding.value(codes[i]) }
@@ -106,6 +196,12 @@ inline fn Sums.add(edit self, codes: [Code; 4]) {
 }
 
 fn Sums.totals(self) -> Totals {
+  claim every i in 0..4 {
+    every codes: List<Code> {
+      if @has_column(i, codes) { result.ranges[i].is_range_of(codes) }
+    }
+  }
+
   var totals = Totals { stored: @stored }
   for i in 0..4 {
     totals.ranges[i] = Range {

@@ -70,7 +70,10 @@ test "an unknown record is counted, and changes nothing else" (id: u16, rest: [u
   expect tally.by_metric == tally_of(model.encode([known, known])).by_metric
 }
 
-test "a repeated header isn't counted" { expect tally_of(record.header) == Tally.new() }
+test "a repeated header isn't counted" {
+  tally = tally_of(record.header)
+  expect tally.unknown_count == 0 and tally.by_metric == Tally.new().by_metric
+}
 
 test "damage is reported where it is" {
   good = model.encode(List.filled(5000, Row { id: 1, bits: [1, 1, 1, 1] }))

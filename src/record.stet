@@ -124,3 +124,8 @@ pub spec fn column(found: [Entry], metric: Metric, index: Int) -> [Code] {
 spec fn code_in(entry: Entry, index: Int) -> Code {
   if entry is :known(record) and 0 <= index < 4 { record.codes[index] } else { 0 }
 }
+
+pub proof fn column_skips_unknown(found: [Entry], metric: Metric, index: Int) {
+  claim column(found.filter(entry => entry is not :unknown_metric), metric, index)
+    == column(found, metric, index)
+}

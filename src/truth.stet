@@ -2,7 +2,7 @@
 part proofs/truth
 
 import ./binary16
-import ./means { Range }
+import ./means { Range, lies_below }
 import ./rounding { Code, overflow }
 
 // One measure's true value in each record, which is `numbers[i] / scale` units. These integers have
@@ -13,6 +13,38 @@ pub spec fn Truth.rounds_to(self, codes: [Code]) -> Bool {
   @scale > 0
     and @numbers.size == codes.size
     and every i in 0..codes.size { binary16.rounds_to(@numbers[i], @scale, codes[i]) }
+}
+
+spec fn Truth.has_lower_mean_than(self, other: Truth) -> Bool {
+  @numbers.sum() * other.scale * other.numbers.size < other.numbers.sum() * @scale * @numbers.size
+}
+
+// Whether both have records, and `a` had the lower mean whatever the true values were. Then
+// rounding can't explain the difference.
+pub spec fn is_surely_lower(a: [Code], b: [Code]) -> Bool {
+  opaque
+
+  a.size > 0 and b.size > 0 and every x: Truth, y: Truth {
+    if x.rounds_to(a) and y.rounds_to(b) { x.has_lower_mean_than(y) }
+  }
+}
+
+pub proof fn ranges_decide(a: Range, b: Range, a_codes: [Code], b_codes: [Code]) {
+  require a.is_range_of(a_codes), b.is_range_of(b_codes)
+
+  claim lies_below(a, b) == is_surely_lower(a_codes, b_codes)
+
+  if lies_below(a, b) {
+    prove every x: Truth, y: Truth {
+      if x.rounds_to(a_codes) and y.rounds_to(b_codes) { x.has_lower_mean_than(y) }
+    } by {
+      allows_every_true_total(a, a_codes, x)
+      allows_every_true_total(b, b_codes, y)
+      totals_differ(a, b, x, y)
+    }
+  } else if a.count > 0 and b.count > 0 {
+    overlap_is_explained(a, b, a_codes, b_codes)
+  }
 }
 
 pub proof fn allows_every_true_total(range: Range, codes: [Code], truth: Truth) {

@@ -1,7 +1,9 @@
 // Decides whether the canary is better or worse than the baseline.
 import ./means { Range, lies_below }
-import ./metrics { Measure }
-import ./tally { Totals }
+import ./metrics { Measure, Metric }
+import ./record
+import ./tally { Tally, Totals }
+import ./truth
 
 pub type Verdict = better | worse | indistinguishable
 
@@ -63,5 +65,65 @@ pub proof fn rounding_is_never_blamed(
 
   if lies_below(canary, baseline) {
     means.true_means_differ(canary, baseline, canary_total, baseline_total, scale)
+  }
+}
+
+// Whether the records of `loser` did worse on this measure, whatever their true values were.
+spec fn surely_lost(metric: Metric, measure: Measure, loser: Tally, winner: Tally) -> Bool {
+  lost = record.column(loser.entries, metric, Int(measure))
+  won = record.column(winner.entries, metric, Int(measure))
+  if measure is :throughput {
+    truth.is_surely_lower(lost, won)
+  } else {
+    truth.is_surely_lower(won, lost)
+  }
+}
+
+// From the records to the verdict: a difference is reported exactly when rounding can't explain it.
+pub proof fn verdict_follows_the_records(metric: Metric, baseline: Tally, canary: Tally) {
+  spec found = of_metric(baseline.totals(metric), canary.totals(metric))
+  spec got_worse = any measure: Measure { surely_lost(metric, measure, canary, baseline) }
+  spec got_better = any measure: Measure { surely_lost(metric, measure, baseline, canary) }
+  claim (found is :worse) == got_worse
+  claim (found is :better) == (got_better and not got_worse)
+
+  prove every measure: Measure {
+    is_beaten(measure, canary.totals(metric).range(measure), baseline.totals(metric).range(measure))
+      == surely_lost(metric, measure, canary, baseline)
+  } by {
+    beaten_is_surely_lost(metric, measure, canary, baseline)
+  }
+
+  prove every measure: Measure {
+    is_beaten(measure, baseline.totals(metric).range(measure), canary.totals(metric).range(measure))
+      == surely_lost(metric, measure, baseline, canary)
+  } by {
+    beaten_is_surely_lost(metric, measure, baseline, canary)
+  }
+}
+
+pub proof fn beaten_is_surely_lost(metric: Metric, measure: Measure, loser: Tally, winner: Tally) {
+  spec (a, b) = (loser.totals(metric).range(measure), winner.totals(metric).range(measure))
+  claim is_beaten(measure, a, b) == surely_lost(metric, measure, loser, winner)
+
+  spec a_codes = record.column(loser.entries, metric, Int(measure))
+  spec b_codes = record.column(winner.entries, metric, Int(measure))
+  truth.ranges_decide(a, b, a_codes, b_codes)
+  truth.ranges_decide(b, a, b_codes, a_codes)
+}
+
+// Two groups that differ only in their unknown records get the same verdicts against any other.
+pub proof fn unknown_records_change_no_verdict(metric: Metric, a: Tally, b: Tally, other: Tally) {
+  require a.entries.filter(entry => entry is not :unknown_metric)
+    == b.entries.filter(entry => entry is not :unknown_metric)
+
+  claim of_metric(a.totals(metric), other.totals(metric))
+    == of_metric(b.totals(metric), other.totals(metric))
+  claim of_metric(other.totals(metric), a.totals(metric))
+    == of_metric(other.totals(metric), b.totals(metric))
+
+  prove every i in 0..4 { a.totals(metric).ranges[i] == b.totals(metric).ranges[i] } by {
+    record.column_skips_unknown(a.entries, metric, i)
+    record.column_skips_unknown(b.entries, metric, i)
   }
 }

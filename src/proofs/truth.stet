@@ -93,3 +93,63 @@ proof fn placed_sum(codes: [Code], room: Int, share: Int, whole: Int) {
 
   if codes.size > 0 { placed_sum(codes[..codes.size - 1], room, share, whole) }
 }
+
+proof fn totals_differ(a: Range, b: Range, x: Truth, y: Truth) {
+  require lies_below(a, b), a.count == x.numbers.size, b.count == y.numbers.size
+  require a.allows(x.numbers.sum(), x.scale), b.allows(y.numbers.sum(), y.scale)
+
+  claim x.has_lower_mean_than(y)
+
+  rescale(a, x.numbers.sum(), x.scale, y.scale)
+  rescale(b, y.numbers.sum(), y.scale, x.scale)
+  means.true_means_differ(
+    a,
+    b,
+    x.numbers.sum() * y.scale,
+    y.numbers.sum() * x.scale,
+    x.scale * y.scale,
+  )
+}
+
+proof fn rescale(range: Range, total: Int, scale: Int, factor: Int) {
+  require range.allows(total, scale), factor > 0
+
+  claim range.allows(total * factor, scale * factor)
+}
+
+// Finds true values with which `a` doesn't have the lower mean. They're at the top of `a` and the
+// bottom of `b`, or just inside if those aren't both included.
+proof fn overlap_is_explained(a: Range, b: Range, a_codes: [Code], b_codes: [Code]) {
+  require a.is_range_of(a_codes), b.is_range_of(b_codes)
+  require not lies_below(a, b), a.count > 0, b.count > 0
+
+  claim not is_surely_lower(a_codes, b_codes)
+
+  widths_add_up(a_codes, 1)
+  widths_add_up(b_codes, 1)
+  prove a.low >= 0 and b.low >= 0
+  spec top = if a.high is some(high) { high + 0 } else { a.low + b.low * a.count + 1 }
+  spec inset = if a.has_ends and b.has_ends { 0 } else { 1 }
+  spec scale = a.count + b.count
+  spec (a_total, b_total) = (top * scale - inset, b.low * scale + inset)
+  prove top > a.low and top * b.count >= b.low * a.count + inset
+  prove a.allows(a_total, scale) and b.allows(b_total, scale)
+  prove a_total * b.count >= b_total * a.count
+
+  spec (x, y) = (spread(a, a_codes, a_total, scale), spread(b, b_codes, b_total, scale))
+  spread_is_true(a, a_codes, a_total, scale)
+  spread_is_true(b, b_codes, b_total, scale)
+  same_order(x, y, a_total, b_total, scale)
+  prove x.rounds_to(a_codes) and y.rounds_to(b_codes) and not x.has_lower_mean_than(y)
+}
+
+proof fn same_order(x: Truth, y: Truth, x_total: Int, y_total: Int, scale: Int) {
+  require scale > 0, x.scale > 0, y.scale > 0, x_total * y.numbers.size >= y_total * x.numbers.size
+  require x.numbers.sum() * scale == x_total * x.scale, y.numbers.sum() * scale == y_total * y.scale
+
+  claim not x.has_lower_mean_than(y)
+
+  prove x_total * y.numbers.size * x.scale * y.scale >= y_total * x.numbers.size * x.scale * y.scale
+  prove x.numbers.sum() * y.scale * y.numbers.size * scale
+    >= y.numbers.sum() * x.scale * x.numbers.size * scale
+}

@@ -1,6 +1,7 @@
 // Reads one group's folder of record files.
 import cores
 import io
+import system
 import ./record
 import ./tally { Tally }
 
@@ -16,6 +17,16 @@ BadFile is Shown {
 }
 
 pub fn read_folder(folder: Path) -> Group {
+  // One file that's refused is enough to refuse the folder, and only the other names are ignored.
+  claim if succeeds { read_file never failed }
+  claim if succeeds {
+    any io.list_names(listed) returned names {
+      listed == folder
+        and read_file.calls.size == names.count(name => name.ends_with(extension))
+        and result.ignored_count == names.count(name => not name.ends_with(extension))
+    }
+  }
+
   names = io.list_names(folder)
   files = names.filter(name => name.ends_with(extension))
   total = cores.fold(
@@ -29,7 +40,26 @@ pub fn read_folder(folder: Path) -> Group {
   Group { tally: total, ignored_count: names.size - files.size }
 }
 
+spec fn is_intact(contents: [u8]) -> Bool {
+  contents.size >= 10
+    and contents[..10] == record.header.bytes
+    and contents.size % 10 == 0
+    and not record.entries(contents).any(entry => entry.is_damaged())
+}
+
 fn read_file(path: Path) -> Tally {
+  // Unless it can't be read, a file is refused exactly when it's damaged, and otherwise each of its
+  // entries is added once. That's if nothing changes the file meanwhile.
+  claim never uses files except [files.read]
+  claim every contents: List<u8> {
+    if io.holds(path.display(), contents) {
+      (if fails BadFile(_) { not is_intact(contents) })
+        and if succeeds {
+          is_intact(contents) and result.entries == record.entries(contents)
+        }
+    }
+  }
+
   var input = io.reader(path), total = Tally.new()
   _ = input.fill(record.size)
   if not input.buffered().starts_with(record.header) {
@@ -37,7 +67,33 @@ fn read_file(path: Path) -> Tally {
   }
 
   while input.fill(record.size) >= record.size {
+    invariant input.name == path.display() and input.end == system.no_limit
+    invariant input.position() % record.size == 0
+    invariant not total.entries.any(entry => entry.is_damaged())
+    invariant every contents: List<u8> {
+      if io.holds(path.display(), contents) {
+        contents.size >= 10
+          and contents[..10] == record.header.bytes
+          and input.position() <= contents.size
+          and total.entries == record.entries(contents[..input.position()])
+      }
+    }
+
     size = input.buffered().size / record.size * record.size
+    spec (from, to) = (input.position(), input.position() + size)
+    prove every contents: List<u8> {
+      if io.holds(path.display(), contents) {
+        to <= contents.size
+          and record.entries(contents[..to])
+            == total.entries + record.entries(input.buffered()[..size])
+          and record.entries(contents)
+            == record.entries(contents[..to]) + record.entries(contents[to..])
+      }
+    } by {
+      prove contents[from..to] == input.buffered()[..size]
+      record.entries_split(contents, from, to)
+    }
+
     total.add_entries(input.buffered()[..size]) catch e {
       fail BadFile {
         name: input.name,

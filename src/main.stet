@@ -51,6 +51,27 @@ fn pack(file: cli.File?) -> u8 {
 }
 
 fn compare(baseline_folder: Path, canary_folder: Path) -> u8 {
+  // There's no report and no verdict unless both folders were read without an error.
+  claim before io.write_stdout(output) {
+    any group.read_folder(first) returned baseline {
+      any group.read_folder(second) returned canary {
+        first == baseline_folder
+          and second == canary_folder
+          and output == report.text(baseline, canary).bytes
+      }
+    }
+  }
+
+  claim if succeeds {
+    any group.read_folder(first) returned baseline {
+      any group.read_folder(second) returned canary {
+        first == baseline_folder
+          and second == canary_folder
+          and result == report.outcome(baseline.tally, canary.tally).exit_code
+      }
+    }
+  }
+
   baseline = group.read_folder(baseline_folder)
   canary = group.read_folder(canary_folder)
   io.write_stdout(report.text(baseline, canary))

@@ -23,6 +23,14 @@ pub fn outcome(baseline: Tally, canary: Tally) -> Outcome {
     }
   }
 
+  // It does pass if nothing is worse, and the groups report the same metrics, at least one.
+  claim (result is :none_worse)
+    == (result is not :some_worse
+      and (any metric: Metric { baseline.totals(metric).count() > 0 })
+      and every metric: Metric {
+        (baseline.totals(metric).count() > 0) == (canary.totals(metric).count() > 0)
+      })
+
   if Metric.all.any(it => verdict.of_metric(baseline.totals(it), canary.totals(it)) is :worse) {
     return :some_worse
   }
@@ -41,6 +49,8 @@ fn metrics_with_records(counted: Tally) -> List<Metric> {
 }
 
 pub fn text(baseline: Group, canary: Group) -> Text {
+  claim result.contains(skipped_line(baseline.tally.unknown_count, canary.tally.unknown_count))
+
   var output = ""
   for metric in Metric.all {
     (before, after) = (baseline.tally.totals(metric), canary.tally.totals(metric))
@@ -50,14 +60,17 @@ pub fn text(baseline: Group, canary: Group) -> Text {
     }
   }
 
-  output.add("records skipped for an unknown metric id: ")
-  output.add("{counts(baseline.tally.unknown_count, canary.tally.unknown_count)}\n")
+  output.add(skipped_line(baseline.tally.unknown_count, canary.tally.unknown_count))
   if baseline.ignored_count > 0 or canary.ignored_count > 0 {
     output.add("files and folders ignored for not ending in {group.extension}: ")
     output.add("{counts(baseline.ignored_count, canary.ignored_count)}\n")
   }
 
   output
+}
+
+fn skipped_line(baseline: Int, canary: Int) -> Text {
+  "records skipped for an unknown metric id: {counts(baseline, canary)}\n"
 }
 
 fn heading(metric: Metric, baseline: Totals, canary: Totals) -> Text {

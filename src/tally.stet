@@ -47,7 +47,11 @@ pub fn Tally.new() -> Tally {
   Tally {}
 }
 
-pub fn Tally.totals(self, metric: Metric) -> Totals { @by_metric[Int(metric)] }
+pub fn Tally.totals(self, metric: Metric) -> Totals {
+  claim result.count() == @entries.count(entry => entry is :known(found) and found.metric == metric)
+
+  @by_metric[Int(metric)]
+}
 
 pub fn Tally.add(edit self, other: Tally) {
   claim @entries == old @entries + other.entries

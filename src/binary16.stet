@@ -55,13 +55,9 @@ pub proof fn edges_are_exact(number: Int, scale: Int, code: Code) {
   if code < overflow { midpoint_decides(number, scale, code, code + 1) }
   if is_within_edges(number, scale, code) {
     prove every other: Code { other == code or is_preferred(number, scale, code, other) } by {
-      if other < code {
-        midpoint_decides(number, scale, other, code)
-        if other < code - 1 { midpoint_decides(number, scale, other, code - 1) }
-      } else if other > code {
-        midpoint_decides(number, scale, code, other)
-        if other > code + 1 { midpoint_decides(number, scale, code + 1, other) }
-      }
+      // Any other code is further away than the neighbor on its side.
+      if other < code - 1 { midpoint_decides(number, scale, other, code - 1) }
+      if other > code + 1 { midpoint_decides(number, scale, code + 1, other) }
     }
   }
 }
@@ -75,8 +71,6 @@ proof fn midpoint_decides(number: Int, scale: Int, lower: Code, upper: Code) {
     == (2 * number < twice_middle)
   claim (distance(number, scale, lower) > distance(number, scale, upper))
     == (2 * number > twice_middle)
-
-  values_rise(lower, upper)
 }
 
 pub proof fn values_rise(lower: Code, upper: Code) {

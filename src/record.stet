@@ -92,11 +92,7 @@ pub proof fn entries_join(first: [u8], second: [u8]) {
 
   claim entries(first + second) == entries(first) + entries(second)
 
-  if first.size > 0 {
-    entries_join(first[size..], second)
-    prove (first + second)[..size] == first[..size]
-    prove (first + second)[size..] == first[size..] + second
-  }
+  if first.size > 0 { entries_join(first[size..], second) }
 }
 
 // For a loop that has reached `from`, and is about to take the entries up to `to`.
@@ -105,11 +101,6 @@ pub proof fn entries_split(bytes: [u8], from: Int, to: Int) {
 
   claim entries(bytes[..to]) == entries(bytes[..from]) + entries(bytes[from..to])
   claim entries(bytes) == entries(bytes[..to]) + entries(bytes[to..])
-
-  entries_join(bytes[..from], bytes[from..to])
-  entries_join(bytes[..to], bytes[to..])
-  prove bytes[..from] + bytes[from..to] == bytes[..to]
-  prove bytes[..to] + bytes[to..] == bytes
 }
 
 // Returns what one metric's records stored for the measure with this index.

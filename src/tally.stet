@@ -56,17 +56,7 @@ pub fn Tally.totals(self, metric: Metric) -> Totals {
 pub fn Tally.add(edit self, other: Tally) {
   claim @entries == old @entries + other.entries
 
-  for i, totals in other.by_metric {
-    invariant every k in 0..metric_count {
-      if k < i {
-        @by_metric[k].is_sum_of(old @by_metric[k], other.by_metric[k])
-      } else {
-        @by_metric[k].ranges == old @by_metric[k].ranges
-      }
-    }
-
-    @by_metric[i].add(totals)
-  }
+  for i, totals in other.by_metric { @by_metric[i].add(totals) }
 
   prove every metric: Metric {
     @by_metric[Int(metric)].are_totals_of(@entries + other.entries, metric)
@@ -123,11 +113,7 @@ fn tally_batch(bytes: [u8]) -> Tally fails Damaged {
   var sums = [Sums {}; metric_count]
   unknown_count = add_records(bytes, edit sums)
   var by_metric = [Totals {}; metric_count]
-  for i in 0..metric_count {
-    invariant every k in 0..i { by_metric[k].come_from(sums[k]) }
-
-    by_metric[i] = sums[i].totals()
-  }
+  for i in 0..metric_count { by_metric[i] = sums[i].totals() }
 
   prove every metric: Metric {
     by_metric[Int(metric)].are_totals_of(record.entries(bytes), metric)

@@ -39,7 +39,7 @@ pub proof fn ranges_decide(a: Range, b: Range, a_codes: [Code], b_codes: [Code])
       if x.rounds_to(a_codes) and y.rounds_to(b_codes) { x.has_lower_mean_than(y) }
     } by {
       allows_every_true_total(a, a_codes, x)
-      allows_every_true_total(b, b_codes, y)
+      allows_every_true_total(b, b_codes, y)  // So each true total is in its own range.
       totals_differ(a, b, x, y)
     }
   } else if a.count > 0 and b.count > 0 {

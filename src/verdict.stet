@@ -94,6 +94,7 @@ pub proof fn verdict_follows_the_records(metric: Metric, baseline: Tally, canary
     beaten_is_surely_lost(metric, measure, canary, baseline)
   }
 
+  // The same goes for a gain.
   prove every measure: Measure {
     is_beaten(measure, baseline.totals(metric).range(measure), canary.totals(metric).range(measure))
       == surely_lost(metric, measure, baseline, canary)
@@ -109,7 +110,7 @@ pub proof fn beaten_is_surely_lost(metric: Metric, measure: Measure, loser: Tall
   spec a_codes = record.column(loser.entries, metric, Int(measure))
   spec b_codes = record.column(winner.entries, metric, Int(measure))
   truth.ranges_decide(a, b, a_codes, b_codes)
-  truth.ranges_decide(b, a, b_codes, a_codes)
+  truth.ranges_decide(b, a, b_codes, a_codes)  // Less is better, except for throughput.
 }
 
 // Two groups that differ only in their unknown records get the same verdicts against any other.

@@ -40,17 +40,11 @@ proof fn half_rounds_to_nearest(number: F64) {
   claim code <= overflow and is_nearest(number, code)
 
   half_keeps_order(positive, F64.infinity())
-  ends_are_right(checked_edges)
   if code > 0 { edge_decides(checked_edges, positive, code - 1) }
   if code < overflow { edge_decides(checked_edges, positive, code) }
 }
 
 proof fn edges_are_right(_checked: CheckedEdges, code: Code) { claim has_right_edges(code) }
-
-proof fn ends_are_right(_checked: CheckedEdges) {
-  claim half_bits(F64.infinity()) == overflow
-  claim binary16.to_float(binary16.lower_edge(0)) == 0.0
-}
 
 proof fn edge_decides(_checked: CheckedEdges, number: F64, code: Code) {
   require number >= negligible, code < overflow
@@ -63,7 +57,6 @@ proof fn edge_decides(_checked: CheckedEdges, number: F64, code: Code) {
   prove is_right_at_edge(code)
   if number < edge { half_keeps_order(number, F64.from_bits(edge.bits() - 1)) }
   if number > edge { half_keeps_order(F64.from_bits(edge.bits() + 1), number) }
-  if number == edge { prove identical(number, edge) }
 }
 
 proof fn half_keeps_order(a: F64, b: F64) {
@@ -72,7 +65,7 @@ proof fn half_keeps_order(a: F64, b: F64) {
   claim half_bits(a) <= half_bits(b)
 
   half_narrows_first(a)
-  half_narrows_first(b)
+  half_narrows_first(b)  // Both go through two steps, and each step keeps their order.
   narrowing_keeps_order(a, b)
   f32_keeps_order(F32.from_bits(narrowed(a)), F32.from_bits(narrowed(b)))
 }
@@ -97,7 +90,6 @@ proof fn narrowing_keeps_order(a: F64, b: F64) {
   claim narrowed(a) <= narrowed(b) <= F32.infinity().bits()
 
   prove 0.0 < F32(negligible) <= F32(a) <= F32(b)
-  prove F32(a).bits() <= F32(b).bits() <= F32.infinity().bits()
 }
 
 proof fn f32_keeps_order(a: F32, b: F32) {
@@ -105,10 +97,10 @@ proof fn f32_keeps_order(a: F32, b: F32) {
 
   claim a.half_bits() <= b.half_bits()
 
+  // Below 2^-14, the conversion rounds by adding 0.5. Above, it only works on the bits.
   if a.bits() < 0x3880_0000 {
     prove 0.0 <= a <= 0.00006103515625
     prove 0.5 <= a.abs() + 0.5 <= 0.50006103515625
-    prove a.half_bits() <= 1024
     if b.bits() < 0x3880_0000 {
       prove a <= b <= 0.00006103515625
       prove a.abs() + 0.5 <= b.abs() + 0.5 <= 0.50006103515625

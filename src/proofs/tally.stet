@@ -1,3 +1,4 @@
+// Why the hot loop's sums, and the totals that are made from them, match the records.
 part of tally
 
 spec fn are_sums_of(sums: [Sums; metric_count], found: [Entry]) -> Bool {
@@ -113,7 +114,6 @@ proof fn totals_join(
     sum.ranges[i].is_range_of(record.column(first + second, metric, i))
   } by {
     spec (x, y) = (record.column(first, metric, i), record.column(second, metric, i))
-    prove record.column(first + second, metric, i) == x + y
     means.ranges_join(a.ranges[i], b.ranges[i], sum.ranges[i], x, y)
   }
 }

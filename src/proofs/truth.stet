@@ -1,3 +1,4 @@
+// Why a range fits its records' true values: how those add up, and how to find some for any total.
 part of truth
 
 proof fn sum_is_within_edges(numbers: [Int], scale: Int, codes: [Code]) {
@@ -45,21 +46,16 @@ proof fn spread_is_true(range: Range, codes: [Code], total: Int, scale: Int) {
   spec truth = spread(range, codes, total, scale)
   claim truth.rounds_to(codes) and truth.numbers.sum() * scale == total * truth.scale
 
-  prove range.low >= 0
-  prove range.low * scale >= 0
   spec room = total + 1
   spec widths = codes.sum(code => width(code, room))
   spec share = total - range.low * scale
   spec whole = widths * scale
   widths_add_up(codes, room)
-  prove widths <= whole
-  prove 0 <= share <= whole and (range.has_ends or 0 < share < whole)
   prove every i in 0..codes.size { binary16.rounds_to(truth.numbers[i], whole, codes[i]) } by {
     place_rounds(codes[i], room, share, whole)
   }
 
   placed_sum(codes, room, share, whole)
-  prove truth.numbers.sum() == total * widths
 }
 
 proof fn widths_add_up(codes: [Code], room: Int) {
@@ -100,8 +96,6 @@ proof fn totals_differ(a: Range, b: Range, x: Truth, y: Truth) {
 
   claim x.has_lower_mean_than(y)
 
-  rescale(a, x.numbers.sum(), x.scale, y.scale)
-  rescale(b, y.numbers.sum(), y.scale, x.scale)
   means.true_means_differ(
     a,
     b,
@@ -109,12 +103,6 @@ proof fn totals_differ(a: Range, b: Range, x: Truth, y: Truth) {
     y.numbers.sum() * x.scale,
     x.scale * y.scale,
   )
-}
-
-proof fn rescale(range: Range, total: Int, scale: Int, factor: Int) {
-  require range.allows(total, scale), factor > 0
-
-  claim range.allows(total * factor, scale * factor)
 }
 
 // Finds true values with which `a` doesn't have the lower mean. They're at the top of `a` and the
@@ -148,8 +136,4 @@ proof fn same_order(x: Truth, y: Truth, x_total: Int, y_total: Int, scale: Int) 
   require x.numbers.sum() * scale == x_total * x.scale, y.numbers.sum() * scale == y_total * y.scale
 
   claim not x.has_lower_mean_than(y)
-
-  prove x_total * y.numbers.size * x.scale * y.scale >= y_total * x.numbers.size * x.scale * y.scale
-  prove x.numbers.sum() * y.scale * y.numbers.size * scale
-    >= y.numbers.sum() * x.scale * x.numbers.size * scale
 }

@@ -31,11 +31,7 @@ pub type Tally {
   pub readonly entries: ProofOnly<List<Entry>> = proof_only([]),  // all that has been added
 }
   // Each range is that of its own metric's records, and nothing else has a part in it.
-  claim every metric: Metric {
-    every i in 0..4 {
-      @by_metric[Int(metric)].ranges[i].is_range_of(record.column(@entries, metric, i))
-    }
-  }
+  claim every metric: Metric { @by_metric[Int(metric)].are_totals_of(@entries, metric) }
 
   claim @unknown_count == @entries.count(entry => entry is :unknown_metric)
 
@@ -186,11 +182,7 @@ inline fn Sums.add(edit self, codes: [Code; 4]) {
 }
 
 fn Sums.totals(self) -> Totals {
-  claim every i in 0..4 {
-    every codes: List<Code> {
-      if @has_column(i, codes) { result.ranges[i].is_range_of(codes) }
-    }
-  }
+  claim result.come_from(self)
 
   var totals = Totals { stored: @stored }
   for i in 0..4 {

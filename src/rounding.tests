@@ -43,9 +43,15 @@ test "a decimal is rounded once, however close it is to a tie" {
   expect from_text("1e-999") == 0 and from_text("-0") == 0
 }
 
-test "a decimal at a tie goes to even, and one just above it goes up" (code: Code) {
-  if code == overflow { return }
-  tie = upper_edge(code).to_fixed(30)
-  expect from_text(tie) == code + code % 2
-  expect from_text("{tie}1") == code + 1
+// The decimals on either side are so close that they're the tie itself as an F64.
+test "every decimal tie goes to even, and a decimal beside it goes to its own side" {
+  for code in u16(0)..overflow {
+    tie = upper_edge(code).to_fixed(25)
+    digits = tie.replace(".", "")
+    last = digits.trim_end_chars("0").size - 1
+    below = "{digits[..last]}{digits[last] - '1'}{"9".repeat(digits.size - last + 19)}e-45"
+    expect from_text(tie) == code + code % 2
+    expect from_text("{tie}00000000000000000001") == code + 1
+    expect from_text(below) == code
+  }
 }

@@ -52,6 +52,7 @@ fn pack(file: cli.File?) -> u8 {
 
 fn compare(baseline_folder: Path, canary_folder: Path) -> u8 {
   // There's no report and no verdict unless both folders were read without an error.
+  claim never uses Stdout except [io.write_stdout]
   claim before io.write_stdout(output) {
     any group.read_folder(first) returned baseline {
       any group.read_folder(second) returned canary {

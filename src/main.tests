@@ -128,6 +128,16 @@ test "a file that's cut inside any entry is refused, in either group" with scena
   })
 }
 
+// A full disk cuts a file at a multiple of 4,096 bytes. These two parts of a record add up to 10.
+test "a file that was cut, appended to and cut again is refused" with scenarios {
+  first_run = packed("api 10 50 0 200\n".repeat(2000))
+  second_run = packed("api 900 5000 0.5 100\n".repeat(2000))
+  with_tool(() => {
+    expect compare_files(packed("api 10 50 0 100"), first_run[..12_288] + second_run[..8192])
+      == refusal("new/a.snap", "byte 12280: an incomplete record")
+  })
+}
+
 test "one damaged file among good ones gives an error and no verdict" with scenarios {
   (good, bad_name) = (packed("api 10 50 0 100"), each("b", "c", "d"))
   with_tool(() => {

@@ -45,6 +45,16 @@ spec fn is_intact(contents: [u8]) -> Bool {
     and contents[..10] == record.header.bytes
     and contents.size % 10 == 0
     and not record.entries(contents).any(entry => entry.is_damaged())
+    and every at in 0..contents.size { not record.is_cut_at(contents, at) }
+}
+
+// Nothing that's appended to a cut file can hide the cut, once its header has been written.
+pub proof fn appending_hides_no_cut(cut: [u8], appended: [u8]) {
+  require cut.size % 10 != 0, appears_at(appended, record.header.bytes, 0)
+
+  claim not is_intact(cut + appended)
+
+  prove record.is_cut_at(cut + appended, cut.size)
 }
 
 fn read_file(path: Path) -> Tally {

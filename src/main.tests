@@ -138,6 +138,44 @@ test "a file that was cut, appended to and cut again is refused" with scenarios 
   })
 }
 
+// The last piece is cut so that the file's size gives nothing away.
+test "joined files are refused at the first cut, and only if there's one" (seed: u64)
+    with scenarios {
+  var rng = random.new(seed), joined = List<u8>(), first_cut: Int? = none
+  for _ in 0..=rng.below(4) {
+    centers = List.filled_by(4, _ => draw_bits(edit rng))
+    rows = draw_folder(edit rng, [1, 2, 6, 7], centers).rows
+    piece = concat([model.header, model.encode(rows)])
+    lost = if rows.is_empty() or rng.below(2) == 0 { 0 } else { 1 + rng.below(9) }
+    joined.extend(piece[..piece.size - lost])
+    if lost > 0 and first_cut is none { first_cut = joined.size / 10 * 10 }
+  }
+
+  joined.extend(packed("api 10 50 0 100")[..20 - joined.size % 10])
+  with_tool(() => {
+    result = compare_files(joined, joined)
+    if first_cut is some(offset) {
+      expect result == refusal("old/a.snap", "byte {offset}: an incomplete record")
+    } else {
+      expect result.exit_code == 0 and result.stderr == ""
+    }
+  })
+}
+
+// The first read of a file takes 4,096 bytes, and the second ends at 12,288.
+test "a cut before any version's header is found, wherever a read ends" with scenarios {
+  (read_end, header) = (each(4096, 12_288), each("CANARY v1\n", "CANARY v2\n"))
+  good = packed("api 10 50 0 100\n".repeat(1300))
+  with_tool(() => {
+    for size in read_end - 30..read_end + 10 {
+      if size % 10 == 0 { continue }
+      joined = concat([good[..size], header, good[10..40 - size % 10]])
+      expect compare_files(good[..20], joined)
+        == refusal("new/a.snap", "byte {size - size % 10}: an incomplete record")
+    }
+  })
+}
+
 test "one damaged file among good ones gives an error and no verdict" with scenarios {
   (good, bad_name) = (packed("api 10 50 0 100"), each("b", "c", "d"))
   with_tool(() => {

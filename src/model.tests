@@ -51,6 +51,10 @@ pub fn damage(file: [u8]) -> Text? {
   if not file.starts_with(header) { return "byte 0: expected the header CANARY v1" }
   for at in 0..file.size by 10 {
     entry = file.slice(at, at + 10) else return "byte {at}: an incomplete record"
+    for inside in at + 1..at + 10 {
+      if file[inside..].starts_with("CANARY v") { return "byte {at}: an incomplete record" }
+    }
+
     if entry.starts_with("CA") and entry != header.bytes {
       return "byte {at}: the header of an unknown version"
     }

@@ -10,7 +10,8 @@ import ./rounding { Code }
 
 pub const size = 10
 pub const header = "CANARY v1\n"
-const header_id = 0x4143  // "CA"
+pub const magic = "CANARY v"  // Every version's header starts with this.
+const header_id = 0x4143      // "CA"
 
 // `codes` has one for each Measure.
 pub data Record { metric: Metric, codes: [Code; 4] }
@@ -77,6 +78,12 @@ pub inline fn decode(bytes: [u8]) -> Entry {
 }
 
 spec fn field(bytes: [u8], index: Int) -> Int { little_endian(bytes[2 * index..2 * index + 2]) }
+
+// Whether a header starts at this byte, in the middle of an entry. That entry was then cut short
+// before the file was joined or appended to.
+pub spec fn is_cut_at(bytes: [u8], at: Int) -> Bool {
+  at % size != 0 and appears_at(bytes, magic.bytes, at)
+}
 
 // Returns each whole entry in `bytes`.
 pub spec fn entries(bytes: [u8]) -> [Entry] {

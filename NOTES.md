@@ -12,7 +12,7 @@
 3. Each number that I pack is stored as the nearest 16-bit value, and a tie goes to the even one.
 4. A record with an unknown metric id is skipped and counted, and never changes a verdict.
 5. Every metric gets exactly one verdict: better, worse or indistinguishable.
-6. A file that ends in the middle of a record, or holds a number that can't be a measurement, gives me an error and no verdict.
+6. A file that was cut in the middle of a record, even if more was appended later, or that holds a number that can't be a measurement, gives me an error and no verdict.
 
 ## Other rules
 - A value from 65,520 up is stored as infinity, which stands for "at least 65,520". Its group's mean then has no upper bound and is shown with `>=`. That mean can be found higher than the other group's, but never lower.
@@ -21,5 +21,5 @@
 - The report's numbers are rounded to five digits, and the verdicts aren't. A true change that's shown as starting at 0 is a difference if it can't be exactly 0.
 - `pack` rounds the decimal as it's written, once. It skips blank lines. It stops at a bad line, such as one with an unknown metric's name, and keeps the records before it.
 - `compare` doesn't look in subfolders. It counts the files and folders that don't end in `.snap` as ignored, and a folder that does is an error.
-- A `.snap` file that doesn't start with the header, even an empty one, is an error. So is the header of another version anywhere in it, and the id 0x4143 ("CA") is reserved for headers.
+- A `.snap` file that doesn't start with the header, even an empty one, is an error. So is the header of another version anywhere in it, and the id 0x4143 ("CA") is reserved for headers. So is the text `CANARY v`, even among the bytes of records with unknown ids.
 - A `.snap` link that leads out of its folder is an error.

@@ -39,14 +39,14 @@ The median's stored mean rose by 1, but the true mean may have fallen, so that d
 | 3 | No metric is worse, but one has records in only one group, or none has any |
 
 ## The format
-A file starts with the 10 bytes `CANARY v1\n`, which may come again between records, so files can be joined or appended to. A record is five little-endian 16-bit fields: the metric's id, and then its four measures, in the order above, as IEEE 754 half floats. There's no checksum.
+A file starts with the 10 bytes `CANARY v1\n`, which may come again between records, so files can be joined or appended to. A header in the middle of a record shows that the record was cut short, and is an error. A record is five little-endian 16-bit fields: the metric's id, and then its four measures, in the order above, as IEEE 754 half floats. There's no checksum.
 
 ## What's proved
 The claims judge the program by src/binary16.stet, which defines 16-bit floats and their rounding in whole numbers. Facts about single 16-bit values, such as where their edges are, are worked out for all of them at each build, and the proofs start from those.
 
 - **Rounding.** Every 64-bit float from 0 up is rounded to the nearest 16-bit value, and a tie goes to the even one. A line that `pack` accepts gives a record of the metric that it names, where no 16-bit value is nearer to each number, once that's read as a 64-bit float. If that float is a tie, the decimal's digits choose the side, which is only tested.
 - **Records.** The record of such a line reads back as it was written. One with an unknown id is always recognized as unknown, and one with a known id is refused exactly when it has a NaN, a minus sign or an error rate above 1. No 10 bytes crash the decoder.
-- **Files.** A file that can be read is refused exactly when it doesn't start with the header, ends inside an entry, has another version's header or has a refused record. Otherwise each of its records is added once. This assumes that the file doesn't change while it's read. If a file is refused, there's no report.
+- **Files.** A file that can be read is refused exactly when it doesn't start with the header, ends inside a record or a header, has a header that starts inside one, has another version's header or has a refused record. Otherwise each of its records is added once. This assumes that the file doesn't change while it's read. If a file is refused, there's no report.
 - **Bounds.** A group's bounds on a measure allow every total that its records' true values could have had, and no other.
 - **Verdicts.** A metric is worse exactly when both groups have records of it, and some measure's mean is worse for all the true values that round to those records. It's better exactly when it isn't worse, and some measure's mean is better for all of them.
 - **Unknown ids.** A group's count of skipped records is the number that have an unknown id, and those change no verdict. The report has the line that's made from the two counts.

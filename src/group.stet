@@ -76,7 +76,7 @@ fn read_file(path: Path) -> Tally {
     fail BadFile { name: input.name, offset: 0, problem: "expected the header CANARY v1" }
   }
 
-  while input.fill(record.size) >= record.size {
+  while input.fill(2 * record.size) >= record.size {
     invariant input.name == path.display() and input.end == system.no_limit
     invariant input.position() % record.size == 0
     invariant not total.entries.any(entry => entry.is_damaged())
@@ -86,10 +86,24 @@ fn read_file(path: Path) -> Tally {
           and contents[..10] == record.header.bytes
           and input.position() <= contents.size
           and total.entries == record.entries(contents[..input.position()])
+          and every at in 0..input.position() { not record.is_cut_at(contents, at) }
       }
     }
 
-    size = input.buffered().size / record.size * record.size
+    // A header could start in the last entry and end in the next read, so that entry is held back.
+    checked_size = max(input.buffered().size - record.size, record.size)
+    size = (record.find_cut(input.buffered()) else checked_size) / record.size * record.size
+    prove every contents: List<u8> {
+      if io.holds(path.display(), contents) {
+        (size > 0 or not is_intact(contents))
+          and every at in 0..input.position() + size { not record.is_cut_at(contents, at) }
+      }
+    } by {
+      record.window_shows_cuts(contents, input.position(), input.buffered())
+    }
+
+    if size == 0 { break }  // The next entry is cut.
+
     spec (from, to) = (input.position(), input.position() + size)
     prove every contents: List<u8> {
       if io.holds(path.display(), contents) {

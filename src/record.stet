@@ -85,6 +85,47 @@ pub spec fn is_cut_at(bytes: [u8], at: Int) -> Bool {
   at % size != 0 and appears_at(bytes, magic.bytes, at)
 }
 
+// Returns the first byte at which an entry is cut. `bytes` starts with an entry.
+pub fn find_cut(bytes: [u8]) -> Int? {
+  claim if result is some(at) { is_cut_at(bytes, at) }
+  claim every at in 0..(result else bytes.size) { not is_cut_at(bytes, at) }
+
+  var from = 0
+  while bytes[from..].find_bytes(magic) is some(distance) {
+    invariant 0 <= from <= bytes.size and every at in 0..from { not is_cut_at(bytes, at) }
+
+    found = from + distance
+    if found % size != 0 { return found }
+    from = found + 1
+  }
+
+  none
+}
+
+// A window that starts with an entry shows each cut whose header starts and ends in it.
+pub proof fn window_shows_cuts(bytes: [u8], from: Int, window: [u8]) {
+  require 0 <= from, from % size == 0, from + window.size <= bytes.size
+  require bytes[from..from + window.size] == window
+
+  claim every at in 0..window.size {
+    if is_cut_at(window, at) { is_cut_at(bytes, from + at) }
+  }
+
+  claim every at in from..from + window.size {
+    if is_cut_at(bytes, at) and at + magic.size <= from + window.size {
+      is_cut_at(window, at - from)
+    }
+  }
+}
+
+// Headers and the records that `pack` writes never look cut, in any order.
+pub proof fn good_entries_show_no_cut(pair: [u8], at: Int) {
+  require pair.size == 2 * size
+  require decode(pair[..size]) is :known(_) | :header, decode(pair[size..]) is :known(_) | :header
+
+  claim not is_cut_at(pair, at)
+}
+
 // Returns each whole entry in `bytes`.
 pub spec fn entries(bytes: [u8]) -> [Entry] {
   decreases bytes.size

@@ -222,6 +222,19 @@ test "the details show each mean, and how far it could truly have moved" with sc
   })
 }
 
+// The baseline's mean is at most 0.50000002, and the canary's is at least 0.50017.
+test "a regression isn't explained away by an error rate above 1" with scenarios {
+  with_tool(() => {
+    result = compare_files(
+      packed("api 10 50 1 100\napi 10 50 0 100"),
+      packed("api 10 50 1 100\napi 10 50 0.0006 100"),
+    )
+
+    expect headings(result.stdout)[1] == "api: worse (records: 2 baseline, 2 canary)"
+    expect result.exit_code == 1
+  })
+}
+
 // Deals the records out among three files, and puts the ignored ones beside them.
 fn write_folder(name: Str, folder: Folder) {
   for part in 0..3 {

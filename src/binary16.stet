@@ -1,6 +1,6 @@
 // What a 16-bit float means, in whole numbers, from the definition of IEEE 754 binary16. The claims
 // judge the program by this module, so the program itself must never compute with it.
-import ./rounding { Code, overflow }
+import ./rounding { Code, one, overflow }
 
 // Returns a code's value in units of 2^-25. `overflow` counts as 65,536, as it does in IEEE 754's
 // rule for rounding.
@@ -35,6 +35,11 @@ pub fn lower_edge(code: Code) -> Int {
 }
 
 pub fn upper_edge(code: Code) -> Int { (value(code) + value(min(code + 1, overflow))) / 2 }
+
+// The most that could have been measured. A fraction that's stored as 1 wasn't rounded down to it.
+pub fn highest(code: Code, is_fraction: Bool) -> Int {
+  if is_fraction and code == one { value(code) } else { upper_edge(code) }
+}
 
 pub spec fn is_within_edges(number: Int, scale: Int, code: Code) -> Bool {
   (low, high) = (lower_edge(code) * scale, upper_edge(code) * scale)

@@ -18,11 +18,14 @@ pub data Range {
 
 // Whether this is the range of the records that stored these codes. truth.stet shows that it then
 // allows every total that could be true, and no other.
-pub spec fn Range.is_range_of(self, codes: [Code]) -> Bool {
+pub spec fn Range.is_range_of(self, codes: [Code], is_fraction: Bool) -> Bool {
   @count == codes.size
+    and (not is_fraction or every code in codes { code <= rounding.one })
     and @low == codes.sum(code => binary16.lower_edge(code))
     and (@high is none) == codes.has(rounding.overflow)
-    and if @high is some(high) { high == codes.sum(code => binary16.upper_edge(code)) }
+    and if @high is some(high) {
+      high == codes.sum(code => binary16.highest(code, is_fraction))
+    }
     and @has_ends == every code in codes { code % 2 == 0 }
 }
 
@@ -65,10 +68,17 @@ pub spec fn Range.is_sum_of(self, a: Range, b: Range) -> Bool {
     }
 }
 
-pub proof fn ranges_join(a: Range, b: Range, sum: Range, first: [Code], second: [Code]) {
-  require sum.is_sum_of(a, b), a.is_range_of(first), b.is_range_of(second)
+pub proof fn ranges_join(
+  a: Range,
+  b: Range,
+  sum: Range,
+  first: [Code],
+  second: [Code],
+  is_fraction: Bool,
+) {
+  require sum.is_sum_of(a, b), a.is_range_of(first, is_fraction), b.is_range_of(second, is_fraction)
 
-  claim sum.is_range_of(first + second)
+  claim sum.is_range_of(first + second, is_fraction)
 }
 
 // This is rounded, so it's only for showing.

@@ -2,6 +2,7 @@
 // of binary16. It shares nothing with the program. Its numbers are in units of 2^-25.
 
 pub const infinity = 0x7c00
+const error_rate = 2  // the index of the measure that can't be above 1
 
 pub type Bits = Int where 0 <= it <= infinity
 
@@ -13,11 +14,12 @@ pub fn value(bits: Int) -> Int {
 // The least and the greatest total of true values, and whether the total can equal those.
 pub data Span { count: Int, least: i128, greatest: i128?, is_closed: Bool }
 
-pub fn span(column: [Int]) -> Span {
+pub fn span(column: [Int], index: Int) -> Span {
   var least = i128(0), greatest = i128(0)
   for bits in column {
     if bits > 0 { least += (value(bits - 1) + value(bits)) / 2 }
-    greatest += (value(bits) + value(bits + 1)) / 2
+    halfway_up = (value(bits) + value(bits + 1)) / 2
+    greatest += if index == error_rate { min(halfway_up, 1 << 25) } else { halfway_up }
   }
 
   Span {

@@ -52,7 +52,7 @@ pub fn report(baseline: Folder, canary: Folder) -> Report {
 fn unknown_count(folder: Folder) -> Int { folder.rows.count(row => row.id < 1 or row.id > 6) }
 
 fn table_row(index: Int, baseline: [Int], canary: [Int]) -> Text {
-  (before, after) = (model.span(baseline), model.span(canary))
+  (before, after) = (model.span(baseline, index), model.span(canary, index))
   (rise, fall) = (gap(before, after), gap(after, before))
   counts = before.count * after.count
   least = if rise is some(units) { signed(units, counts) } else { "-inf" }
@@ -68,7 +68,7 @@ fn table_row(index: Int, baseline: [Int], canary: [Int]) -> Text {
     "indistinguishable"
   }
 
-  "{measures[index]} {mean(baseline)} {mean(canary)} {least} to {greatest} {verdict}"
+  "{measures[index]} {mean(baseline, before)} {mean(canary, after)} {least} to {greatest} {verdict}"
 }
 
 // The least mean of `upper` minus the greatest of `lower`, multiplied by both counts.
@@ -76,10 +76,8 @@ fn gap(lower: Span, upper: Span) -> i128? {
   upper.least * lower.count - (try lower.greatest) * upper.count
 }
 
-fn mean(column: [Int]) -> Text {
-  if column.has(model.infinity) {
-    return ">={five_digits(model.span(column).least, column.size)}"
-  }
+fn mean(column: [Int], span: Span) -> Text {
+  if column.has(model.infinity) { return ">={five_digits(span.least, column.size)}" }
 
   five_digits(column.sum(bits => model.value(bits)), column.size)
 }

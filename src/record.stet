@@ -160,6 +160,9 @@ pub spec fn column(found: [Entry], metric: Metric, index: Int) -> [Code] {
     .map(entry => code_in(entry, index))
 }
 
+// Whether the measure with this index is the error rate, which can't be above 1.
+pub spec fn holds_fraction(index: Int) -> Bool { index == 2 }
+
 spec fn code_in(entry: Entry, index: Int) -> Code {
   if entry is :known(record) and 0 <= index < 4 { record.codes[index] } else { 0 }
 }

@@ -15,7 +15,9 @@ pub fn Totals.range(self, measure: Measure) -> Range { @ranges[Int(measure)] }
 pub fn Totals.count(self) -> Int { @ranges[0].count }
 
 pub spec fn Totals.are_totals_of(self, entries: [Entry], metric: Metric) -> Bool {
-  every i in 0..4 { @ranges[i].is_range_of(record.column(entries, metric, i)) }
+  every i in 0..4 {
+    @ranges[i].is_range_of(record.column(entries, metric, i), record.holds_fraction(i))
+  }
 }
 
 fn Totals.add(edit self, other: Totals) {

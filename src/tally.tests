@@ -7,8 +7,8 @@ fn tally_of(bytes: [u8]) -> Tally {
   tally
 }
 
-fn check_range(range: Range, column: [Int]) {
-  expect model.span(column) == model.Span {
+fn check_range(range: Range, column: [Int], index: Int) {
+  expect model.span(column, index) == model.Span {
     count: range.count,
     least: range.low,
     greatest: range.high,
@@ -21,7 +21,7 @@ fn check_against_model(rows: [Row]) {
   expect tally.unknown_count == rows.count(row => row.id < 1 or row.id > 6)
   for metric in Metric.all {
     for i, range in tally.totals(metric).ranges {
-      check_range(range, model.column(rows, metric.id, i))
+      check_range(range, model.column(rows, metric.id, i), i)
     }
   }
 }
@@ -36,8 +36,9 @@ test "a tally matches the model" (records: List<(Id, Bits, Bits, FractionBits, B
 test "every 16-bit value has the model's range" {
   for bits in 0..=model.infinity {
     var sums = Sums {}
-    sums.add([u16(bits); 4])
-    check_range(sums.totals().ranges[bits % 4], [bits])
+    codes: [Code; 4] = [u16(bits), u16(bits), u16(min(bits, 0x3c00)), u16(bits)]
+    sums.add(codes)
+    for i, range in sums.totals().ranges { check_range(range, [Int(codes[i])], i) }
   }
 }
 

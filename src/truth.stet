@@ -3,16 +3,21 @@ part proofs/truth
 
 import ./binary16
 import ./means { Range, lies_below }
-import ./rounding { Code, overflow }
+import ./rounding { Code, one, overflow }
 
 // One measure's true value in each record, which is `numbers[i] / scale` units. These integers have
 // no limit, so that can be any fraction.
 pub spec data Truth { numbers: List<Int>, scale: Int }
 
-pub spec fn Truth.rounds_to(self, codes: [Code]) -> Bool {
+pub spec fn Truth.rounds_to(self, codes: [Code], is_fraction: Bool) -> Bool {
   @scale > 0
     and @numbers.size == codes.size
-    and every i in 0..codes.size { binary16.rounds_to(@numbers[i], @scale, codes[i]) }
+    and every i in 0..codes.size { could_be(@numbers[i], @scale, codes[i], is_fraction) }
+}
+
+// Whether `number / scale` units can be measured, and is then stored as `code`.
+spec fn could_be(number: Int, scale: Int, code: Code, is_fraction: Bool) -> Bool {
+  binary16.rounds_to(number, scale, code) and if is_fraction { number <= scale * (1 << 25) }
 }
 
 spec fn Truth.has_lower_mean_than(self, other: Truth) -> Bool {
@@ -21,52 +26,68 @@ spec fn Truth.has_lower_mean_than(self, other: Truth) -> Bool {
 
 // Whether both have records, and `a` had the lower mean whatever the true values were. Then
 // rounding can't explain the difference.
-pub spec fn is_surely_lower(a: [Code], b: [Code]) -> Bool {
+pub spec fn is_surely_lower(a: [Code], b: [Code], is_fraction: Bool) -> Bool {
   opaque
 
   a.size > 0 and b.size > 0 and every x: Truth, y: Truth {
-    if x.rounds_to(a) and y.rounds_to(b) { x.has_lower_mean_than(y) }
+    if x.rounds_to(a, is_fraction) and y.rounds_to(b, is_fraction) { x.has_lower_mean_than(y) }
   }
 }
 
-pub proof fn ranges_decide(a: Range, b: Range, a_codes: [Code], b_codes: [Code]) {
-  require a.is_range_of(a_codes), b.is_range_of(b_codes)
+pub proof fn ranges_decide(
+  a: Range,
+  b: Range,
+  a_codes: [Code],
+  b_codes: [Code],
+  is_fraction: Bool,
+) {
+  require a.is_range_of(a_codes, is_fraction), b.is_range_of(b_codes, is_fraction)
 
-  claim lies_below(a, b) == is_surely_lower(a_codes, b_codes)
+  claim lies_below(a, b) == is_surely_lower(a_codes, b_codes, is_fraction)
 
   if lies_below(a, b) {
     prove every x: Truth, y: Truth {
-      if x.rounds_to(a_codes) and y.rounds_to(b_codes) { x.has_lower_mean_than(y) }
+      if x.rounds_to(a_codes, is_fraction) and y.rounds_to(b_codes, is_fraction) {
+        x.has_lower_mean_than(y)
+      }
     } by {
-      allows_every_true_total(a, a_codes, x)
-      allows_every_true_total(b, b_codes, y)  // So each true total is in its own range.
+      allows_every_true_total(a, a_codes, x, is_fraction)
+
+      // So each true total is in its own range.
+      allows_every_true_total(b, b_codes, y, is_fraction)
       totals_differ(a, b, x, y)
     }
   } else if a.count > 0 and b.count > 0 {
-    overlap_is_explained(a, b, a_codes, b_codes)
+    overlap_is_explained(a, b, a_codes, b_codes, is_fraction)
   }
 }
 
-pub proof fn allows_every_true_total(range: Range, codes: [Code], truth: Truth) {
-  require range.is_range_of(codes), truth.rounds_to(codes)
+pub proof fn allows_every_true_total(range: Range, codes: [Code], truth: Truth, is_fraction: Bool) {
+  require range.is_range_of(codes, is_fraction), truth.rounds_to(codes, is_fraction)
 
   claim range.allows(truth.numbers.sum(), truth.scale)
 
   prove every i in 0..codes.size {
-    binary16.is_within_edges(truth.numbers[i], truth.scale, codes[i])
+    is_within_bounds(truth.numbers[i], truth.scale, codes[i], is_fraction)
   } by {
     binary16.edges_are_exact(truth.numbers[i], truth.scale, codes[i])
   }
 
-  sum_is_within_edges(truth.numbers, truth.scale, codes)
+  sum_is_within_edges(truth.numbers, truth.scale, codes, is_fraction)
 }
 
-pub proof fn allows_only_true_totals(range: Range, codes: [Code], total: Int, scale: Int) {
-  require range.is_range_of(codes), range.allows(total, scale), codes.size > 0
+pub proof fn allows_only_true_totals(
+  range: Range,
+  codes: [Code],
+  total: Int,
+  scale: Int,
+  is_fraction: Bool,
+) {
+  require range.is_range_of(codes, is_fraction), range.allows(total, scale), codes.size > 0
 
   claim any truth: Truth {
-    truth.rounds_to(codes) and truth.numbers.sum() * scale == total * truth.scale
+    truth.rounds_to(codes, is_fraction) and truth.numbers.sum() * scale == total * truth.scale
   }
 
-  spread_is_true(range, codes, total, scale)
+  spread_is_true(range, codes, total, scale, is_fraction)
 }

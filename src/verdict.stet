@@ -73,9 +73,9 @@ spec fn surely_lost(metric: Metric, measure: Measure, loser: Tally, winner: Tall
   lost = record.column(loser.entries, metric, Int(measure))
   won = record.column(winner.entries, metric, Int(measure))
   if measure is :throughput {
-    truth.is_surely_lower(lost, won)
+    truth.is_surely_lower(lost, won, is_fraction: false)
   } else {
-    truth.is_surely_lower(won, lost)
+    truth.is_surely_lower(won, lost, is_fraction: measure is :error_rate)
   }
 }
 
@@ -109,8 +109,10 @@ pub proof fn beaten_is_surely_lost(metric: Metric, measure: Measure, loser: Tall
 
   spec a_codes = record.column(loser.entries, metric, Int(measure))
   spec b_codes = record.column(winner.entries, metric, Int(measure))
-  truth.ranges_decide(a, b, a_codes, b_codes)
-  truth.ranges_decide(b, a, b_codes, a_codes)  // Less is better, except for throughput.
+  truth.ranges_decide(a, b, a_codes, b_codes, measure is :error_rate)
+
+  // Less is better, except for throughput.
+  truth.ranges_decide(b, a, b_codes, a_codes, measure is :error_rate)
 }
 
 // Two groups that differ only in their unknown records get the same verdicts against any other.

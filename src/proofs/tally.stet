@@ -12,8 +12,9 @@ spec fn are_sums_of(sums: [Sums; metric_count], found: [Entry]) -> Bool {
 spec fn Sums.has_column(self, i: Int, codes: [Code]) -> Bool {
   0 <= i < 4
     and @count == codes.size
+    and (not record.holds_fraction(i) or every code in codes { code <= rounding.one })
     and @edges[i][0] == codes.sum(code => binary16.lower_edge(code))
-    and @edges[i][1] == codes.sum(code => binary16.upper_edge(code))
+    and @edges[i][1] == codes.sum(code => binary16.highest(code, record.holds_fraction(i)))
     and (@largest[i] == rounding.overflow) == codes.has(rounding.overflow)
     and (@any_bits[i] % 2 == 0) == every code in codes { code % 2 == 0 }
 }
@@ -21,7 +22,7 @@ spec fn Sums.has_column(self, i: Int, codes: [Code]) -> Bool {
 spec fn Sums.is_one_more_than(self, before: Sums, codes: [Code; 4]) -> Bool {
   @count == before.count + 1 and every i in 0..4 {
     @edges[i][0] == before.edges[i][0] +% binary16.lower_edge(codes[i])
-      and @edges[i][1] == before.edges[i][1] +% binary16.upper_edge(codes[i])
+      and @edges[i][1] == before.edges[i][1] +% binary16.highest(codes[i], record.holds_fraction(i))
       and @largest[i] == max(before.largest[i], codes[i])
       and @any_bits[i] == before.any_bits[i] | codes[i]
   }
@@ -30,6 +31,7 @@ spec fn Sums.is_one_more_than(self, before: Sums, codes: [Code; 4]) -> Bool {
 proof fn column_grows(before: Sums, after: Sums, codes: [Code; 4], i: Int, earlier: [Code]) {
   require after.is_one_more_than(before, codes), before.has_column(i, earlier)
   require earlier.size < batch_bytes / record.size
+  require not record.holds_fraction(i) or codes[i] <= rounding.one
 
   claim after.has_column(i, earlier + [codes[i]])
 
@@ -82,7 +84,7 @@ proof fn sums_follow(
 spec fn Totals.come_from(self, sums: Sums) -> Bool {
   every i in 0..4 {
     every codes: List<Code> {
-      if sums.has_column(i, codes) { @ranges[i].is_range_of(codes) }
+      if sums.has_column(i, codes) { @ranges[i].is_range_of(codes, record.holds_fraction(i)) }
     }
   }
 }
@@ -111,9 +113,9 @@ proof fn totals_join(
   claim sum.are_totals_of(first + second, metric)
 
   prove every i in 0..4 {
-    sum.ranges[i].is_range_of(record.column(first + second, metric, i))
+    sum.ranges[i].is_range_of(record.column(first + second, metric, i), record.holds_fraction(i))
   } by {
     spec (x, y) = (record.column(first, metric, i), record.column(second, metric, i))
-    means.ranges_join(a.ranges[i], b.ranges[i], sum.ranges[i], x, y)
+    means.ranges_join(a.ranges[i], b.ranges[i], sum.ranges[i], x, y, record.holds_fraction(i))
   }
 }

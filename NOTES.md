@@ -16,7 +16,7 @@
 
 ## Other rules
 - A value from 65,520 up is stored as infinity, which stands for "at least 65,520". Its group's mean then has no upper bound and is shown with `>=`. That mean can be found higher than the other group's, but never lower.
-- A stored 0 stands for values from 0 up, since no measurement is negative.
+- A stored 0 stands for values from 0 up, since no measurement is negative. Likewise, a stored error rate of 1 stands for values up to 1.
 - Every record has the same weight in a mean, whatever its throughput. Records have no time, so the folders should cover the same period. A second with no requests needs numbers too, or no record.
 - The report's numbers are rounded to five digits, and the verdicts aren't. A true change that's shown as starting at 0 is a difference if it can't be exactly 0.
 - `pack` rounds the decimal as it's written, once. It skips blank lines. It stops at a bad line, such as one with an unknown metric's name, and keeps the records before it.

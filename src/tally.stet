@@ -173,7 +173,10 @@ inline fn Sums.add(edit self, codes: [Code; 4]) {
   for i in 0..4 { stored[i] = rounding.value(codes[i]) }
   @stored += Summary { values: stored }
   for i in 0..4 {
-    edges = rounding.edge_units(codes[i])
+    var edges = rounding.edge_units(codes[i])
+
+    // A fraction that's stored as 1 can't have been any more than that.
+    if Measure.all[i].is_fraction and codes[i] == rounding.one { edges[1] = means.units_per_one }
 
     // These never wrap within a batch, and a test for that would keep them out of vectors.
     for side in 0..2 { @edges[i][side] +%= edges[side] }

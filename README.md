@@ -44,9 +44,9 @@ A file starts with the 10 bytes `CANARY v1\n`, which may come again between reco
 ## What's proved
 The claims judge the program by src/binary16.stet, which defines 16-bit floats and their rounding in whole numbers. Facts about single 16-bit values, such as where their edges are, are worked out for all of them at each build, and the proofs start from those.
 
-- **Rounding.** Every 64-bit float from 0 up is rounded to the nearest 16-bit value, and a tie goes to the even one. A line that `pack` accepts gives a record of the metric that it names, where no 16-bit value is nearer to each number, once that's read as a 64-bit float. If that float is a tie, the decimal's digits choose the side, which is only tested.
+- **Rounding.** Every 64-bit float from 0 up is rounded to the nearest 16-bit value, and a tie goes to the even one. A line that `pack` accepts gives a record of the metric that it names, where no 16-bit value is nearer to each number, once that's read as a 64-bit float. If that float is a tie, the decimal's digits choose the side, which is only tested. So is storing a number that's too large for a 64-bit float as infinity.
 - **Records.** The record of such a line reads back as it was written. One with an unknown id is always recognized as unknown, and one with a known id is refused exactly when it has a NaN, a minus sign or an error rate above 1. No 10 bytes crash the decoder.
-- **Files.** A file that can be read is refused exactly when it doesn't start with the header, ends inside a record or a header, has a header that starts inside one, has another version's header or has a refused record. Otherwise each of its records is added once. This assumes that the file doesn't change while it's read. If a file is refused, there's no report.
+- **Files.** A file that can be read is refused exactly when it doesn't start with the header, ends inside an entry (a record or a header), has a header in the middle of an entry, has another version's header or has a refused record. Otherwise each of its records is added once. This assumes that the file doesn't change while it's read. If a file is refused, there's no report.
 - **Bounds.** A group's bounds on a measure allow every total that its records' true values could have had, and no other. A true value is never negative, and a true error rate is never above 1.
 - **Verdicts.** A metric is worse exactly when both groups have records of it, and some measure's mean is worse for all the true values that round to those records. It's better exactly when it isn't worse, and some measure's mean is better for all of them.
 - **Unknown ids.** A group's count of skipped records is the number that have an unknown id, and those change no verdict. The report has the line that's made from the two counts.
@@ -55,7 +55,7 @@ The claims judge the program by src/binary16.stet, which defines 16-bit floats a
 Apart from the decoder's, these are about runs that finish. They don't rule out a crash.
 
 ## What's only tested
-- Reading lines, accepting the valid ones and writing their records. The decimals at and beside every tie are tried, and the built program is compared with Python's half floats.
+- Reading lines, accepting the valid ones, refusing the others and writing the records. The decimals at and beside every tie are tried, and the built program is compared with Python's half floats.
 - Finding a folder's files, and putting their records together. Adding one file's totals to another's is proved, but not that the loop over the files does so once for each.
 - The report: its words, its counts, that it shows each metric once with its own verdict, and the means and ranges in its tables. Along with the exit code, all that is compared with a plain version in exact fractions, on drawn records. The built program's verdicts are compared with Python's too.
 - The command line, the error messages and the offsets in them.

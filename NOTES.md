@@ -1,15 +1,9 @@
 # Notes
 
 ## Open questions about the spec
-- **What is a metric?** The spec gives a record one id and four numbers, and lists no ids. Here a metric is a part of the service that's watched, from a built-in list, and its four numbers are its *measures*. A metric is worse if any measure is worse, even if another is better.
-- **How do many records become one comparison?** The spec compares two stored numbers. Here each group's mean per record is compared, and a difference counts only if the sets of means that the two groups could truly have had don't overlap. With one record on each side, that's the spec's rule.
-- **Do neighboring 16-bit values differ?** Here they do, since the tie between them rounds to only one of them. So a steady difference of one step counts, and so does ordinary noise that's larger than the rounding. The spec asks for no test of significance, and there is none.
-- **What if a group has no records for a metric?** There are only three verdicts, so it's indistinguishable. So that a silent canary doesn't look healthy, the report says which group has none, and the exit code isn't 0.
-- **Should a canary that stops early pass?** Here one record is enough, so a canary that died after a second passes against a day of the baseline. The report gives both counts. The alternative is a least number of records.
 - **Should one overflow hide a regression?** A value from 65,520 up could have been any size. So one tail latency of 70 s in the baseline's day makes a rise from 80 ms to 8 s indistinguishable, with exit code 0. That follows the spec. The alternative is exit code 3 when an overflow leaves a measure undecided.
 - **Should a file with two names count twice?** Here each `.snap` name counts, so a link such as `latest.snap` to a file beside it doubles that file's weight, and can change a verdict. The alternative is to read each file once.
 - **Should a last line with no newline be packed?** Here it is, so if an agent dies while writing `1200`, a throughput of `12` is stored. The alternative is to refuse that line.
-- **Should records have a checksum?** They have none, so damage that leaves possible numbers goes unnoticed. A record that's been zeroed counts as one with an unknown id, and no number of those changes the exit code.
 
 ## Rules that must always hold
 1. I'm never told that the canary is better or worse if rounding could explain the difference.
@@ -18,8 +12,15 @@
 4. A record with an unknown metric id is skipped and counted, and never changes a verdict.
 5. Every metric gets exactly one verdict: better, worse or indistinguishable.
 6. A file that ends in the middle of a record, or holds a number that can't be a measurement, gives me an error and no verdict. Appending another file to it doesn't hide that.
+7. `compare` never exits with 0 when a metric that either group reports has fewer records than I asked for.
 
 ## Other rules
+- A metric is a part of the service that's watched, from a built-in list, and its four numbers are its *measures*. A metric is worse if any measure is worse, even if another is better.
+- Each group's mean per record is compared, and a difference counts only if the sets of means that the two groups could truly have had don't overlap.
+- Neighboring 16-bit values differ, since the tie between them rounds to only one of them. So a steady difference of one step counts, and so does ordinary noise that's larger than the rounding.
+- If a group has no records for a metric, that metric is indistinguishable, with no table and no line under it. The report says which group has none, and if the other has some, the exit code is 3 unless a metric is worse.
+- `compare --min-records N` takes a whole number from 1 up, which is 1 if it's left out. If a metric has records in both groups, but fewer than N in either, the first line under its table is `too few records: each group needs N`, with commas in N. Skipped records don't count toward N. The line changes no verdict, and makes the exit code 3 unless a metric is worse.
+- Records have no checksum, so damage that leaves possible numbers goes unnoticed. A record that's been zeroed counts as one with an unknown id. Skipped records don't in themselves change the exit code.
 - A value from 65,520 up is stored as infinity, which stands for "at least 65,520". Its group's mean then has no upper bound and is shown with `>=`. That mean can be found higher than the other group's, but never lower.
 - A stored 0 stands for values from 0 up, since no measurement is negative. Likewise, a stored error rate of 1 stands for values up to 1.
 - Every record has the same weight in a mean, whatever its throughput. Records have no time, so the folders should cover the same period. A second with no requests needs numbers too, or no record.

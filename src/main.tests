@@ -235,6 +235,70 @@ test "a regression isn't explained away by an error rate above 1" with scenarios
   })
 }
 
+test "one overflow in the baseline doesn't let a slower canary pass" with scenarios {
+  with_tool(() => {
+    result = compare_files(
+      packed("api 20 80 0 32\n".repeat(9) + "api 20 70000 0 32"),
+      packed("api 20 8192 0 32\n".repeat(2)),
+    )
+
+    expect result.exit_code == 3 and result.stderr == ""
+    expect result.stdout == """
+      pages: indistinguishable (no records)
+      api: indistinguishable (records: 10 baseline, 2 canary)
+        mean of              baseline  canary               true change  verdict
+        median latency (ms)        20      20    -0.015625 to +0.015625  indistinguishable
+        tail latency (ms)      >=6624    8192             -inf to +1572  indistinguishable
+        error rate                  0       0  -2.9802e-8 to +2.9802e-8  indistinguishable
+        throughput (req/s)         32      32    -0.023438 to +0.023438  indistinguishable
+        overflow: can't judge tail latency (ms)
+      login: indistinguishable (no records)
+      search: indistinguishable (no records)
+      database: indistinguishable (no records)
+      cache: indistinguishable (no records)
+      records skipped for an unknown metric id: 0 baseline, 0 canary
+
+      """
+  })
+}
+
+test "a metric that's better doesn't pass while an overflow hides one measure" with scenarios {
+  with_tool(() => {
+    result = compare_files(packed("api 20 80 0 70000"), packed("api 8 80 0 70000"))
+    expect result.exit_code == 3
+    expect result.stdout.lines()[1..9].join("\n") == """
+      api: better (records: 1 baseline, 1 canary)
+        mean of              baseline   canary               true change  verdict
+        median latency (ms)        20        8         -12.01 to -11.988  better
+        tail latency (ms)          80       80        -0.0625 to +0.0625  indistinguishable
+        error rate                  0        0  -2.9802e-8 to +2.9802e-8  indistinguishable
+        throughput (req/s)    >=65520  >=65520              -inf to +inf  indistinguishable
+        overflow: can't judge throughput (req/s)
+      login: indistinguishable (no records)
+      """
+  })
+}
+
+test "a measure that's better in spite of an overflow passes" with scenarios {
+  with_tool(() => {
+    result = compare_files(
+      packed("api 20 80 0 32\napi 20 70000 0 32"),
+      packed("api 20 80 0 32\napi 20 80 0 70000"),
+    )
+
+    expect result.exit_code == 0
+    expect result.stdout.lines()[1..8].join("\n") == """
+      api: better (records: 2 baseline, 2 canary)
+        mean of              baseline   canary               true change  verdict
+        median latency (ms)        20       20    -0.015625 to +0.015625  indistinguishable
+        tail latency (ms)     >=32800       80            -inf to -32720  better
+        error rate                  0        0  -2.9802e-8 to +2.9802e-8  indistinguishable
+        throughput (req/s)         32  >=32776            +32744 to +inf  better
+      login: indistinguishable (no records)
+      """
+  })
+}
+
 // Deals the records out among three files, and puts the ignored ones beside them.
 fn write_folder(name: Str, folder: Folder) {
   for part in 0..3 {

@@ -142,12 +142,14 @@ test "a file that was cut, appended to and cut again is refused" with scenarios 
 test "joined files are refused at the first cut, and only if there's one" (seed: u64)
     with scenarios {
   var rng = random.new(seed), joined = List<u8>(), first_cut: Int? = none
+  var all_rows = List<Row>()
   for _ in 0..=rng.below(4) {
     centers = List.filled_by(4, _ => draw_bits(edit rng))
     rows = draw_folder(edit rng, [1, 2, 6, 7], centers).rows
     piece = concat([model.header, model.encode(rows)])
     lost = if rows.is_empty() or rng.below(2) == 0 { 0 } else { 1 + rng.below(9) }
     joined.extend(piece[..piece.size - lost])
+    all_rows.extend(rows)
     if lost > 0 and first_cut is none { first_cut = joined.size / 10 * 10 }
   }
 
@@ -157,7 +159,10 @@ test "joined files are refused at the first cut, and only if there's one" (seed:
     if first_cut is some(offset) {
       expect result == refusal("old/a.snap", "byte {offset}: an incomplete record")
     } else {
-      expect result.exit_code == 0 and result.stderr == ""
+      // The last piece's record is whole too.
+      folder = Folder { rows: all_rows + [Row { id: 2, bits: [0x4900, 0x5240, 0, 0x5640] }] }
+      expect result.exit_code == model_report.report(folder, folder).exit_code
+      expect result.stderr == ""
     }
   })
 }

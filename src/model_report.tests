@@ -12,6 +12,7 @@ pub data Report { lines: List<Text>, exit_code: Int }
 
 pub fn report(baseline: Folder, canary: Folder) -> Report {
   var lines = List<Text>(), is_worse = false, is_one_sided = false, is_compared = false
+  var is_in_doubt = false
   for index, name in metrics {
     id = index + 1
     before = baseline.rows.count(row => row.id == id)
@@ -32,6 +33,14 @@ pub fn report(baseline: Folder, canary: Folder) -> Report {
     lines.push("{name}: {verdict} (records: {before} baseline, {after} canary)")
     lines.push("mean of baseline canary true change verdict")
     lines.extend(rows)
+    for i, row in rows {
+      stored = model.column(baseline.rows + canary.rows, id, i)
+      if row.ends_with("indistinguishable") and stored.has(model.infinity) {
+        lines.push("overflow: can't judge {measures[i]}")
+        is_in_doubt = true
+      }
+    }
+
     is_compared = true
     if verdict == "worse" { is_worse = true }
   }
@@ -45,7 +54,13 @@ pub fn report(baseline: Folder, canary: Folder) -> Report {
 
   Report {
     lines,
-    exit_code: if is_worse { 1 } else if is_one_sided or not is_compared { 3 } else { 0 },
+    exit_code: if is_worse {
+      1
+    } else if is_one_sided or is_in_doubt or not is_compared {
+      3
+    } else {
+      0
+    },
   }
 }
 

@@ -2,6 +2,8 @@
 import unicode
 import ./group { Group }
 import ./metrics { Measure, Metric }
+import ./record
+import ./rounding
 import ./tally { Tally, Totals }
 import ./verdict
 
@@ -9,6 +11,10 @@ pub table Outcome | exit_code: u8 {
   none_worse      | 0
   some_worse      | 1
   missing_records | 3
+}
+
+spec fn stored_an_overflow(counted: Tally, metric: Metric, measure: Measure) -> Bool {
+  record.column(counted.entries, metric, Int(measure)).has(rounding.overflow)
 }
 
 pub fn outcome(baseline: Tally, canary: Tally) -> Outcome {
@@ -23,13 +29,31 @@ pub fn outcome(baseline: Tally, canary: Tally) -> Outcome {
     }
   }
 
-  // It does pass if nothing is worse, and the groups report the same metrics, at least one.
+  // It passes exactly when nothing is worse, the groups report the same metrics, at least one, and
+  // no overflow could be hiding a regression: wherever there's one, the canary did better whatever
+  // the true values were.
   claim (result is :none_worse)
     == (result is not :some_worse
       and (any metric: Metric { baseline.totals(metric).count() > 0 })
       and every metric: Metric {
         (baseline.totals(metric).count() > 0) == (canary.totals(metric).count() > 0)
+      }
+      and every metric: Metric, measure: Measure {
+        if stored_an_overflow(baseline, metric, measure)
+            or stored_an_overflow(canary, metric, measure) {
+          verdict.surely_lost(metric, measure, baseline, canary)
+        }
       })
+
+  prove every metric: Metric, measure: Measure {
+    verdict.is_beaten(
+      measure,
+      baseline.totals(metric).range(measure),
+      canary.totals(metric).range(measure),
+    ) == verdict.surely_lost(metric, measure, baseline, canary)
+  } by {
+    verdict.beaten_is_surely_lost(metric, measure, baseline, canary)
+  }
 
   if Metric.all.any(it => verdict.of_metric(baseline.totals(it), canary.totals(it)) is :worse) {
     return :some_worse

@@ -8,7 +8,7 @@ import ./truth
 pub type Verdict = better | worse | indistinguishable
 
 // Less is better, except for throughput.
-spec fn is_beaten(measure: Measure, loser: Range, winner: Range) -> Bool {
+pub spec fn is_beaten(measure: Measure, loser: Range, winner: Range) -> Bool {
   if measure is :throughput { lies_below(loser, winner) } else { lies_below(winner, loser) }
 }
 
@@ -69,7 +69,7 @@ pub proof fn rounding_is_never_blamed(
 }
 
 // Whether the records of `loser` did worse on this measure, whatever their true values were.
-spec fn surely_lost(metric: Metric, measure: Measure, loser: Tally, winner: Tally) -> Bool {
+pub spec fn surely_lost(metric: Metric, measure: Measure, loser: Tally, winner: Tally) -> Bool {
   lost = record.column(loser.entries, metric, Int(measure))
   won = record.column(winner.entries, metric, Int(measure))
   if measure is :throughput {

@@ -1,7 +1,6 @@
 # Notes
 
 ## Open questions about the spec
-- **Should one overflow hide a regression?** A value from 65,520 up could have been any size. So one tail latency of 70 s in the baseline's day makes a rise from 80 ms to 8 s indistinguishable, with exit code 0. That follows the spec. The alternative is exit code 3 when an overflow leaves a measure undecided.
 - **Should a file with two names count twice?** Here each `.snap` name counts, so a link such as `latest.snap` to a file beside it doubles that file's weight, and can change a verdict. The alternative is to read each file once.
 - **Should a last line with no newline be packed?** Here it is, so if an agent dies while writing `1200`, a throughput of `12` is stored. The alternative is to refuse that line.
 
@@ -12,7 +11,7 @@
 4. A record with an unknown metric id is skipped and counted, and never changes a verdict.
 5. Every metric gets exactly one verdict: better, worse or indistinguishable.
 6. A file that ends in the middle of a record, or holds a number that can't be a measurement, gives me an error and no verdict. Appending another file to it doesn't hide that.
-7. `compare` never exits with 0 when a metric that either group reports has fewer records than I asked for.
+7. `compare` never exits with 0 when an overflow could be hiding a regression, or a metric that either group reports has fewer records than I asked for.
 
 ## Other rules
 - A metric is a part of the service that's watched, from a built-in list, and its four numbers are its *measures*. A metric is worse if any measure is worse, even if another is better.
@@ -22,6 +21,7 @@
 - `compare --min-records N` takes a whole number from 1 up, which is 1 if it's left out. If a metric has records in both groups, but fewer than N in either, the first line under its table is `too few records: each group needs N`, with commas in N. Skipped records don't count toward N. The line changes no verdict, and makes the exit code 3 unless a metric is worse.
 - Records have no checksum, so damage that leaves possible numbers goes unnoticed. A record that's been zeroed counts as one with an unknown id. Skipped records don't in themselves change the exit code.
 - A value from 65,520 up is stored as infinity, which stands for "at least 65,520". Its group's mean then has no upper bound and is shown with `>=`. That mean can be found higher than the other group's, but never lower.
+- A measure can't be judged if it's indistinguishable and either group has a stored infinity for it. Each such measure gets a line under its metric's table, in the table's order, as in `overflow: can't judge tail latency (ms)`. The line changes no verdict, and makes the exit code 3 unless a metric is worse.
 - A stored 0 stands for values from 0 up, since no measurement is negative. Likewise, a stored error rate of 1 stands for values up to 1.
 - Every record has the same weight in a mean, whatever its throughput. Records have no time, so the folders should cover the same period. A second with no requests needs numbers too, or no record.
 - The report's numbers are rounded to five digits, and the verdicts aren't. A true change that's shown as starting at 0 is a difference if it can't be exactly 0.

@@ -31,12 +31,14 @@ The median's stored mean rose by 1, but the true mean may have fallen, so that d
 
 `canary compare BASELINE CANARY` reads the `.snap` files directly in the two folders, and compares each measure's mean. A metric is worse if any of its measures is, and otherwise better if any is. A day of records from 100 machines (52 million) takes about 0.2 s on four cores, once the files are cached.
 
+A value from 65,520 up is stored as infinity, and could have been any size. If that leaves a measure indistinguishable, a line under the table says so, as in `overflow: can't judge tail latency (ms)`, and the canary doesn't pass.
+
 | Exit code | Meaning |
 |-|-|
-| 0 | Packed, or no metric is worse |
+| 0 | Packed, or the canary passes |
 | 1 | A metric is worse |
 | 2 | A wrong command line, bad input, or a failure to read or write |
-| 3 | No metric is worse, but one has records in only one group, or none has any |
+| 3 | No metric is worse, but the evidence is missing: a metric has records in only one group or a line under its table, or none has any records |
 
 ## The format
 A file starts with the 10 bytes `CANARY v1\n`, which may come again between records, so files can be joined or appended to. A header in the middle of a record shows that the record was cut short, and is an error. A record is five little-endian 16-bit fields: the metric's id, and then its four measures, in the order above, as IEEE 754 half floats. There's no checksum.
@@ -50,7 +52,7 @@ The claims judge the program by src/binary16.stet, which defines 16-bit floats a
 - **Bounds.** A group's bounds on a measure allow every total that its records' true values could have had, and no other. A true value is never negative, and a true error rate is never above 1.
 - **Verdicts.** A metric is worse exactly when both groups have records of it, and some measure's mean is worse for all the true values that round to those records. It's better exactly when it isn't worse, and some measure's mean is better for all of them.
 - **Unknown ids.** A group's count of skipped records is the number that have an unknown id, and those change no verdict. The report has the line that's made from the two counts.
-- **The outcome.** It's "worse" exactly when some metric is. Otherwise it's a pass exactly when the two groups have records of the same metrics, and of at least one.
+- **The outcome.** It's "worse" exactly when some metric is. Otherwise it's a pass exactly when the two groups have records of the same metrics, and of at least one, and no overflow could be hiding a regression: wherever either group stored an infinity, the canary did better on that measure for all the true values.
 
 Apart from the decoder's, these are about runs that finish. They don't rule out a crash.
 

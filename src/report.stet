@@ -2,19 +2,13 @@
 import unicode
 import ./group { Group }
 import ./metrics { Measure, Metric }
-import ./record
-import ./rounding
 import ./tally { Tally, Totals }
 import ./verdict
 
-pub table Outcome | exit_code: u8 {
-  none_worse      | 0
-  some_worse      | 1
-  missing_records | 3
-}
-
-spec fn stored_an_overflow(counted: Tally, metric: Metric, measure: Measure) -> Bool {
-  record.column(counted.entries, metric, Int(measure)).has(rounding.overflow)
+pub table Outcome  | exit_code: u8 {
+  none_worse       | 0
+  some_worse       | 1
+  missing_evidence | 3
 }
 
 pub fn outcome(baseline: Tally, canary: Tally) -> Outcome {
@@ -30,46 +24,57 @@ pub fn outcome(baseline: Tally, canary: Tally) -> Outcome {
   }
 
   // It passes exactly when nothing is worse, the groups report the same metrics, at least one, and
-  // no overflow could be hiding a regression: wherever there's one, the canary did better whatever
-  // the true values were.
+  // no overflow could be hiding a regression.
   claim (result is :none_worse)
     == (result is not :some_worse
       and (any metric: Metric { baseline.totals(metric).count() > 0 })
       and every metric: Metric {
         (baseline.totals(metric).count() > 0) == (canary.totals(metric).count() > 0)
-      }
-      and every metric: Metric, measure: Measure {
-        if stored_an_overflow(baseline, metric, measure)
-            or stored_an_overflow(canary, metric, measure) {
-          verdict.surely_lost(metric, measure, baseline, canary)
-        }
+          and every measure: Measure {
+            not verdict.overflow_leaves_open(metric, measure, baseline, canary)
+          }
       })
-
-  prove every metric: Metric, measure: Measure {
-    verdict.is_beaten(
-      measure,
-      baseline.totals(metric).range(measure),
-      canary.totals(metric).range(measure),
-    ) == verdict.surely_lost(metric, measure, baseline, canary)
-  } by {
-    verdict.beaten_is_surely_lost(metric, measure, baseline, canary)
-  }
 
   if Metric.all.any(it => verdict.of_metric(baseline.totals(it), canary.totals(it)) is :worse) {
     return :some_worse
   }
 
-  // A canary that has stopped reporting mustn't pass for a healthy one.
-  in_baseline = metrics_with_records(baseline)
-  if in_baseline.is_empty() or in_baseline != metrics_with_records(canary) {
-    :missing_records
-  } else {
+  if Metric.all.any(it => baseline.totals(it).count() > 0)
+      and Metric.all.all(it => has_evidence(it, baseline, canary)) {
     :none_worse
+  } else {
+    :missing_evidence
   }
 }
 
-fn metrics_with_records(counted: Tally) -> List<Metric> {
-  Metric.all.filter(metric => counted.totals(metric).count() > 0)
+fn has_evidence(metric: Metric, baseline: Tally, canary: Tally) -> Bool {
+  claim result
+    == ((baseline.totals(metric).count() > 0) == (canary.totals(metric).count() > 0)
+      and every measure: Measure {
+        not verdict.overflow_leaves_open(metric, measure, baseline, canary)
+      })
+
+  match (baseline.totals(metric).count(), canary.totals(metric).count()) {
+    (0, 0) => true
+    (0, _) | (_, 0) => false  // A canary that has stopped reporting mustn't pass for a healthy one.
+    else => doubts(metric, baseline, canary).is_empty()
+  }
+}
+
+// Returns the lines that go under a metric's table. Any one of them keeps the canary from passing.
+fn doubts(metric: Metric, baseline: Tally, canary: Tally) -> List<Text> {
+  claim result.is_empty() == every measure: Measure {
+    not verdict.overflow_leaves_open(metric, measure, baseline, canary)
+  }
+
+  var found = List<Text>()
+  for measure in Measure.all {
+    if verdict.cannot_judge(metric, measure, baseline, canary) {
+      found.push("overflow: can't judge {measure.title}")
+    }
+  }
+
+  found
 }
 
 pub fn text(baseline: Group, canary: Group) -> Text {
@@ -81,6 +86,7 @@ pub fn text(baseline: Group, canary: Group) -> Text {
     output.add(heading(metric, before, after))
     if before.count() > 0 and after.count() > 0 {
       for line in details(before, after).lines() { output.add("  {line}\n") }
+      for line in doubts(metric, baseline.tally, canary.tally) { output.add("  {line}\n") }
     }
   }
 

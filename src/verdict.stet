@@ -2,13 +2,14 @@
 import ./means { Range, lies_below }
 import ./metrics { Measure, Metric }
 import ./record
+import ./rounding
 import ./tally { Tally, Totals }
 import ./truth
 
 pub type Verdict = better | worse | indistinguishable
 
 // Less is better, except for throughput.
-pub spec fn is_beaten(measure: Measure, loser: Range, winner: Range) -> Bool {
+spec fn is_beaten(measure: Measure, loser: Range, winner: Range) -> Bool {
   if measure is :throughput { lies_below(loser, winner) } else { lies_below(winner, loser) }
 }
 
@@ -69,7 +70,7 @@ pub proof fn rounding_is_never_blamed(
 }
 
 // Whether the records of `loser` did worse on this measure, whatever their true values were.
-pub spec fn surely_lost(metric: Metric, measure: Measure, loser: Tally, winner: Tally) -> Bool {
+spec fn surely_lost(metric: Metric, measure: Measure, loser: Tally, winner: Tally) -> Bool {
   lost = record.column(loser.entries, metric, Int(measure))
   won = record.column(winner.entries, metric, Int(measure))
   if measure is :throughput {
@@ -113,6 +114,30 @@ pub proof fn beaten_is_surely_lost(metric: Metric, measure: Measure, loser: Tall
 
   // Less is better, except for throughput.
   truth.ranges_decide(b, a, b_codes, a_codes, measure is :error_rate)
+}
+
+// Whether either group stored an infinity for this measure, and neither surely did worse on it.
+pub spec fn overflow_leaves_open(
+  metric: Metric,
+  measure: Measure,
+  baseline: Tally,
+  canary: Tally,
+) -> Bool {
+  (record.column(baseline.entries, metric, Int(measure)).has(rounding.overflow)
+      or record.column(canary.entries, metric, Int(measure)).has(rounding.overflow))
+    and not surely_lost(metric, measure, baseline, canary)
+    and not surely_lost(metric, measure, canary, baseline)
+}
+
+// A value that overflowed could have been any size, so it can hide any regression.
+pub fn cannot_judge(metric: Metric, measure: Measure, baseline: Tally, canary: Tally) -> Bool {
+  claim result == overflow_leaves_open(metric, measure, baseline, canary)
+
+  proof beaten_is_surely_lost(metric, measure, baseline, canary)
+  proof beaten_is_surely_lost(metric, measure, canary, baseline)
+  (before, after) = (baseline.totals(metric).range(measure), canary.totals(metric).range(measure))
+  (before.high is none or after.high is none)
+    and of_measure(measure, before, after) is :indistinguishable
 }
 
 // Two groups that differ only in their unknown records get the same verdicts against any other.

@@ -18,7 +18,7 @@
 - Each group's mean per record is compared, and a difference counts only if the sets of means that the two groups could truly have had don't overlap.
 - Neighboring 16-bit values differ, since the tie between them rounds to only one of them. So a steady difference of one step counts, and so does ordinary noise that's larger than the rounding.
 - If a group has no records for a metric, that metric is indistinguishable, with no table and no line under it. The report says which group has none, and if the other has some, the exit code is 3 unless a metric is worse.
-- `compare --min-records N` takes a whole number from 1 up, which is 1 if it's left out. If a metric has records in both groups, but fewer than N in either, the first line under its table is `too few records: each group needs N`, with commas in N. Skipped records don't count toward N. The line changes no verdict, and makes the exit code 3 unless a metric is worse.
+- `compare --min-records N` takes a whole number from 1 up, which is 1 if it's left out. One from 2^63 up, which no count could reach, is a wrong command line. If a metric has records in both groups, but fewer than N in either, the first line under its table is `too few records: each group needs N`, with commas in N. Skipped records don't count toward N. The line changes no verdict, and makes the exit code 3 unless a metric is worse.
 - Records have no checksum, so damage that leaves possible numbers goes unnoticed. A record that's been zeroed counts as one with an unknown id. Skipped records don't in themselves change the exit code.
 - A value from 65,520 up is stored as infinity, which stands for "at least 65,520". Its group's mean then has no upper bound and is shown with `>=`. That mean can be found higher than the other group's, but never lower.
 - A measure can't be judged if it's indistinguishable and either group has a stored infinity for it. Each such measure gets a line under its metric's table, in the table's order, as in `overflow: can't judge tail latency (ms)`. The line changes no verdict, and makes the exit code 3 unless a metric is worse.

@@ -13,12 +13,17 @@ data Options { command: Command }
 type Command =
   | pack(Pack)  // write a record for each line of METRIC MEDIAN TAIL ERROR_RATE THROUGHPUT
   // judge each metric, from two folders of .snap files
-  | compare(baseline: cli.File, canary: cli.File)
+  | compare(baseline: cli.File, canary: cli.File, Compare)
 
 data Pack { file: cli.File? }
 
+data Compare {
+  min_records: report.MinRecords = 1,  // how many records of a metric each group needs to pass
+}
+
 Options is cli.Cli { command as "COMMAND" }
 Pack is cli.Cli { file as "FILE" }
+Compare is cli.Cli { min_records as "--min-records N" }
 
 const exit_trouble = 2
 
@@ -50,7 +55,7 @@ fn pack(file: cli.File?) -> u8 {
   }
 }
 
-fn compare(baseline_folder: Path, canary_folder: Path) -> u8 {
+fn compare(baseline_folder: Path, canary_folder: Path, min_records: report.MinRecords) -> u8 {
   // There's no report and no verdict unless both folders were read without an error.
   claim never uses Stdout except [io.write_stdout]
   claim before io.write_stdout(output) {
@@ -58,7 +63,7 @@ fn compare(baseline_folder: Path, canary_folder: Path) -> u8 {
       any group.read_folder(second) returned canary {
         first == baseline_folder
           and second == canary_folder
-          and output == report.text(baseline, canary).bytes
+          and output == report.text(baseline, canary, min_records).bytes
       }
     }
   }
@@ -68,21 +73,22 @@ fn compare(baseline_folder: Path, canary_folder: Path) -> u8 {
       any group.read_folder(second) returned canary {
         first == baseline_folder
           and second == canary_folder
-          and result == report.outcome(baseline.tally, canary.tally).exit_code
+          and result == report.outcome(baseline.tally, canary.tally, min_records).exit_code
       }
     }
   }
 
   baseline = group.read_folder(baseline_folder)
   canary = group.read_folder(canary_folder)
-  io.write_stdout(report.text(baseline, canary))
-  report.outcome(baseline.tally, canary.tally).exit_code
+  io.write_stdout(report.text(baseline, canary, min_records))
+  report.outcome(baseline.tally, canary.tally, min_records).exit_code
 }
 
 fn run(command: Command) -> u8 {
   match command {
     :pack(options) => pack(options.file)
-    :compare(baseline, canary) => compare(baseline.path(), canary.path())
+    :compare(baseline, canary, options) =>
+      compare(baseline.path(), canary.path(), options.min_records)
   }
 }
 

@@ -304,6 +304,82 @@ test "a measure that's better in spite of an overflow passes" with scenarios {
   })
 }
 
+test "each group needs as many records of a metric as were asked for" with scenarios {
+  (api, login) = ("api 20 80 0 32\n", "login 2 8 0 32\n")
+  unknown = model.encode([Row { id: 7, bits: [0; 4] }])
+  with_tool(() => {
+    write_file("old/a.snap", packed(api.repeat(2) + login.repeat(2)))
+    write_file("old/b.snap", packed(api + login))
+    write_file("new/c.snap", packed(api.repeat(2) + login.repeat(3)) + unknown)
+    result = run_command("compare --min-records 3 old new")
+    expect result.exit_code == 3 and result.stderr == ""
+    expect result.stdout == """
+      pages: indistinguishable (no records)
+      api: indistinguishable (records: 3 baseline, 2 canary)
+        mean of              baseline  canary               true change  verdict
+        median latency (ms)        20      20    -0.015625 to +0.015625  indistinguishable
+        tail latency (ms)          80      80        -0.0625 to +0.0625  indistinguishable
+        error rate                  0       0  -2.9802e-8 to +2.9802e-8  indistinguishable
+        throughput (req/s)         32      32    -0.023438 to +0.023438  indistinguishable
+        too few records: each group needs 3
+      login: indistinguishable (records: 3 baseline, 3 canary)
+        mean of              baseline  canary               true change  verdict
+        median latency (ms)         2       2  -0.0014648 to +0.0014648  indistinguishable
+        tail latency (ms)           8       8  -0.0058594 to +0.0058594  indistinguishable
+        error rate                  0       0  -2.9802e-8 to +2.9802e-8  indistinguishable
+        throughput (req/s)         32      32    -0.023438 to +0.023438  indistinguishable
+      search: indistinguishable (no records)
+      database: indistinguishable (no records)
+      cache: indistinguishable (no records)
+      records skipped for an unknown metric id: 0 baseline, 1 canary
+
+      """
+
+    expect run_command("compare --min-records 2 old new") == CommandResult {
+      stdout: result.stdout.replace("  too few records: each group needs 3\n", ""),
+    }
+  })
+}
+
+test "a metric that's worse gets its lines too, in order, and still exits with 1" with scenarios {
+  with_tool(() => {
+    write_file("old/a.snap", packed("api 20 70000 0 70000\ncache 2 8 0 32"))
+    write_file("new/a.snap", packed("api 70000 70000 0 70000"))
+    result = run_command("compare --min-records 1000 old new")
+    expect result.exit_code == 1 and result.stderr == ""
+    expect result.stdout == """
+      pages: indistinguishable (no records)
+      api: worse (records: 1 baseline, 1 canary)
+        mean of              baseline   canary               true change  verdict
+        median latency (ms)        20  >=65520            +65500 to +inf  worse
+        tail latency (ms)     >=65520  >=65520              -inf to +inf  indistinguishable
+        error rate                  0        0  -2.9802e-8 to +2.9802e-8  indistinguishable
+        throughput (req/s)    >=65520  >=65520              -inf to +inf  indistinguishable
+        too few records: each group needs 1,000
+        overflow: can't judge tail latency (ms)
+        overflow: can't judge throughput (req/s)
+      login: indistinguishable (no records)
+      search: indistinguishable (no records)
+      database: indistinguishable (no records)
+      cache: indistinguishable (no canary records)
+      records skipped for an unknown metric id: 0 baseline, 0 canary
+
+      """
+  })
+}
+
+test "the least number of records is a whole number from 1 up" with scenarios {
+  with_tool(() => {
+    expect compare_files(packed("api 2 8 0 32"), packed("api 2 8 0 32")).exit_code == 0
+    for word in ["0", "-1", "1.5", "1e3", "1,000", "0x10", "ten", "''", ""] {
+      result = run_command("compare old new --min-records {word}")
+      expect result.exit_code == 2
+        and result.stdout == ""
+        and result.stderr.contains("--min-records")
+    }
+  })
+}
+
 // Deals the records out among three files, and puts the ignored ones beside them.
 fn write_folder(name: Str, folder: Folder) {
   for part in 0..3 {
@@ -314,12 +390,13 @@ fn write_folder(name: Str, folder: Folder) {
   for i in 0..folder.ignored_count { write_file("{name}/{i}.snap.old", packed("api 1 1 1 1")) }
 }
 
-fn check_report(baseline: Folder, canary: Folder) {
+fn check_report(baseline: Folder, canary: Folder, min_records: Int? = none) {
   with_tool(() => {
     write_folder("old", baseline)
     write_folder("new", canary)
-    result = run_command("compare old new")
-    expected = model_report.report(baseline, canary)
+    option = if min_records is some(count) { "--min-records {count}" } else { "" }
+    result = run_command("compare {option} old new")
+    expected = model_report.report(baseline, canary, min_records else 1)
     expect result.stdout.lines().map(line => line.words().list().join(" ")) == expected.lines
     expect result.exit_code == expected.exit_code and result.stderr == ""
   })
@@ -360,7 +437,22 @@ test "the whole report matches the model's, on drawn records" (seed: u64) with s
   var rng = random.new(seed)
   ids = [0, 1, 2, 3, 4, 5, 6, 7, 0x0102].filter(_ => rng.below(2) == 0)
   centers = List.filled_by(4, _ => draw_bits(edit rng))
-  check_report(draw_folder(edit rng, ids, centers), draw_folder(edit rng, ids, centers))
+  min_records: Int? = if rng.below(2) == 0 { none } else { 1 + rng.below(6) }
+  check_report(
+    draw_folder(edit rng, ids, centers),
+    draw_folder(edit rng, ids, centers),
+    min_records,
+  )
+}
+
+// Groups that are drawn apart seldom pass, whatever their counts.
+test "groups with the same means pass just when the model says so" (seed: u64) with scenarios {
+  var rng = random.new(seed)
+  centers = List.filled_by(4, _ => draw_bits(edit rng))
+  once = draw_folder(edit rng, [1 + rng.below(6), 1 + rng.below(7)], centers)
+  twice = Folder { rows: once.rows + once.rows }
+  (baseline, canary) = if rng.below(2) == 0 { (once, twice) } else { (twice, once) }
+  check_report(baseline, canary, 1 + rng.below(4))
 }
 
 test "each group's skipped records and ignored files are counted apart" with scenarios {

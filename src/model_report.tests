@@ -10,7 +10,7 @@ pub data Folder { rows: List<Row>, ignored_count: Int = 0 }
 // The lines have one space between words, as they would without the table's padding.
 pub data Report { lines: List<Text>, exit_code: Int }
 
-pub fn report(baseline: Folder, canary: Folder) -> Report {
+pub fn report(baseline: Folder, canary: Folder, min_records: Int = 1) -> Report {
   var lines = List<Text>(), is_worse = false, is_one_sided = false, is_compared = false
   var is_in_doubt = false
   for index, name in metrics {
@@ -33,6 +33,11 @@ pub fn report(baseline: Folder, canary: Folder) -> Report {
     lines.push("{name}: {verdict} (records: {before} baseline, {after} canary)")
     lines.push("mean of baseline canary true change verdict")
     lines.extend(rows)
+    if before < min_records or after < min_records {
+      lines.push("too few records: each group needs {min_records}")
+      is_in_doubt = true
+    }
+
     for i, row in rows {
       stored = model.column(baseline.rows + canary.rows, id, i)
       if row.ends_with("indistinguishable") and stored.has(model.infinity) {

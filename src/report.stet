@@ -5,13 +5,16 @@ import ./metrics { Measure, Metric }
 import ./tally { Tally, Totals }
 import ./verdict
 
+// How many records of a metric each group needs.
+pub type MinRecords = Int where it >= 1, "has to be a whole number from 1 up"
+
 pub table Outcome  | exit_code: u8 {
   none_worse       | 0
   some_worse       | 1
   missing_evidence | 3
 }
 
-pub fn outcome(baseline: Tally, canary: Tally) -> Outcome {
+pub fn outcome(baseline: Tally, canary: Tally, min_records: MinRecords) -> Outcome {
   claim (result is :some_worse) == any metric: Metric {
     verdict.of_metric(baseline.totals(metric), canary.totals(metric)) is :worse
   }
@@ -23,51 +26,51 @@ pub fn outcome(baseline: Tally, canary: Tally) -> Outcome {
     }
   }
 
-  // It passes exactly when nothing is worse, the groups report the same metrics, at least one, and
-  // no overflow could be hiding a regression.
+  // It passes exactly when nothing is worse, there are some records, and no evidence is missing.
   claim (result is :none_worse)
     == (result is not :some_worse
       and (any metric: Metric { baseline.totals(metric).count() > 0 })
-      and every metric: Metric {
-        (baseline.totals(metric).count() > 0) == (canary.totals(metric).count() > 0)
-          and every measure: Measure {
-            not verdict.overflow_leaves_open(metric, measure, baseline, canary)
-          }
-      })
+      and every metric: Metric { lacks_nothing(metric, baseline, canary, min_records) })
 
   if Metric.all.any(it => verdict.of_metric(baseline.totals(it), canary.totals(it)) is :worse) {
     return :some_worse
   }
 
   if Metric.all.any(it => baseline.totals(it).count() > 0)
-      and Metric.all.all(it => has_evidence(it, baseline, canary)) {
+      and Metric.all.all(it => has_evidence(it, baseline, canary, min_records)) {
     :none_worse
   } else {
     :missing_evidence
   }
 }
 
-fn has_evidence(metric: Metric, baseline: Tally, canary: Tally) -> Bool {
-  claim result
-    == ((baseline.totals(metric).count() > 0) == (canary.totals(metric).count() > 0)
-      and every measure: Measure {
-        not verdict.overflow_leaves_open(metric, measure, baseline, canary)
-      })
+// If either group reports the metric, both have as many records of it as were asked for. And no
+// overflow could be hiding a regression.
+spec fn lacks_nothing(metric: Metric, baseline: Tally, canary: Tally, min_records: Int) -> Bool {
+  (before, after) = (baseline.totals(metric).count(), canary.totals(metric).count())
+  (if before > 0 or after > 0 { before >= min_records and after >= min_records })
+    and every measure: Measure {
+      not verdict.overflow_leaves_open(metric, measure, baseline, canary)
+    }
+}
+
+fn has_evidence(metric: Metric, baseline: Tally, canary: Tally, min_records: MinRecords) -> Bool {
+  claim result == lacks_nothing(metric, baseline, canary, min_records)
 
   match (baseline.totals(metric).count(), canary.totals(metric).count()) {
     (0, 0) => true
     (0, _) | (_, 0) => false  // A canary that has stopped reporting mustn't pass for a healthy one.
-    else => doubts(metric, baseline, canary).is_empty()
+    else => doubts(metric, baseline, canary, min_records).is_empty()
   }
 }
 
 // Returns the lines that go under a metric's table. Any one of them keeps the canary from passing.
-fn doubts(metric: Metric, baseline: Tally, canary: Tally) -> List<Text> {
-  claim result.is_empty() == every measure: Measure {
-    not verdict.overflow_leaves_open(metric, measure, baseline, canary)
+fn doubts(metric: Metric, baseline: Tally, canary: Tally, min_records: MinRecords) -> List<Text> {
+  var found = List<Text>()
+  if min(baseline.totals(metric).count(), canary.totals(metric).count()) < min_records {
+    found.push("too few records: each group needs {min_records.with_commas()}")
   }
 
-  var found = List<Text>()
   for measure in Measure.all {
     if verdict.cannot_judge(metric, measure, baseline, canary) {
       found.push("overflow: can't judge {measure.title}")
@@ -77,7 +80,7 @@ fn doubts(metric: Metric, baseline: Tally, canary: Tally) -> List<Text> {
   found
 }
 
-pub fn text(baseline: Group, canary: Group) -> Text {
+pub fn text(baseline: Group, canary: Group, min_records: MinRecords) -> Text {
   claim result.contains(skipped_line(baseline.tally.unknown_count, canary.tally.unknown_count))
 
   var output = ""
@@ -86,7 +89,9 @@ pub fn text(baseline: Group, canary: Group) -> Text {
     output.add(heading(metric, before, after))
     if before.count() > 0 and after.count() > 0 {
       for line in details(before, after).lines() { output.add("  {line}\n") }
-      for line in doubts(metric, baseline.tally, canary.tally) { output.add("  {line}\n") }
+      for line in doubts(metric, baseline.tally, canary.tally, min_records) {
+        output.add("  {line}\n")
+      }
     }
   }
 

@@ -1,4 +1,5 @@
 // These tests run the real main on a simulated machine.
+import file_details
 import random { Rng }
 import server/scenarios { CommandResult, run_command, write_file }
 import ./model { Row }
@@ -377,6 +378,20 @@ test "the least number of records is a whole number from 1 up" with scenarios {
         and result.stdout == ""
         and result.stderr.contains("--min-records")
     }
+  })
+}
+
+test "a link to a file beside it doesn't make the same data better" with scenarios {
+  with_tool(() => {
+    for folder in ["old", "new"] {
+      write_file("{folder}/a.snap", packed("api 10 80 0 100"))
+      write_file("{folder}/b.snap", packed("api 30 80 0 100"))
+    }
+
+    file_details.make_symlink("b.snap", "old/latest.snap")
+    result = run_command("compare old new")
+    expect headings(result.stdout)[1] == "api: indistinguishable (records: 2 baseline, 2 canary)"
+    expect result.exit_code == 0
   })
 }
 

@@ -409,12 +409,17 @@ fn check_report(baseline: Folder, canary: Folder, min_records: Int? = none) {
   with_tool(() => {
     write_folder("old", baseline)
     write_folder("new", canary)
-    option = if min_records is some(count) { "--min-records {count}" } else { "" }
-    result = run_command("compare {option} old new")
-    expected = model_report.report(baseline, canary, min_records else 1)
-    expect result.stdout.lines().map(line => line.words().list().join(" ")) == expected.lines
-    expect result.exit_code == expected.exit_code and result.stderr == ""
+    expect_report(baseline, canary, min_records)
   })
+}
+
+// Compares the folders as they are on the disk, which should come to these records.
+fn expect_report(baseline: Folder, canary: Folder, min_records: Int? = none) {
+  option = if min_records is some(count) { "--min-records {count}" } else { "" }
+  result = run_command("compare {option} old new")
+  expected = model_report.report(baseline, canary, min_records else 1)
+  expect result.stdout.lines().map(line => line.words().list().join(" ")) == expected.lines
+  expect result.exit_code == expected.exit_code and result.stderr == ""
 }
 
 // Favors the ends of the format, and the places where the step between values changes.
@@ -468,6 +473,49 @@ test "groups with the same means pass just when the model says so" (seed: u64) w
   twice = Folder { rows: once.rows + once.rows }
   (baseline, canary) = if rng.below(2) == 0 { (once, twice) } else { (twice, once) }
   check_report(baseline, canary, 1 + rng.below(4))
+}
+
+// Gives the files of `write_folder` more names, which may lead to each other and sort anywhere.
+fn add_links(edit rng: Rng, path: Path) {
+  folder = io.Folder.open_to_edit(path)
+  var names: List<Text> = ["0.snap", "1.snap", "2.snap"]
+  for i in 0..rng.below(6) {
+    (target, name) = (names[rng.below(names.size)], "{rng.below(4)}-{i}.snap")
+    if rng.below(2) == 0 {
+      file_details.make_symlink_below(folder, name, target)
+    } else {
+      file_details.make_hard_link_in(folder, target, name)
+    }
+
+    names.push(name)
+  }
+}
+
+test "more names for a folder's files never change the report" (seed: u64) with scenarios {
+  var rng = random.new(seed)
+  centers = List.filled_by(4, _ => draw_bits(edit rng))
+  baseline = draw_folder(edit rng, [1, 2, 7], centers)
+  canary = draw_folder(edit rng, [1, 2, 7], centers)
+  with_tool(() => {
+    write_folder("old", baseline)
+    write_folder("new", canary)
+    add_links(edit rng, "old")
+    add_links(edit rng, "new")
+    expect_report(baseline, canary, 1 + rng.below(4))
+  })
+}
+
+test "copies count apart, and a file that's in both folders counts once in each" with scenarios {
+  row = Row { id: 2, bits: [0; 4] }
+  with_tool(() => {
+    for name in ["old/a", "old/copy", "new/copy"] {
+      write_file("{name}.snap", concat([model.header, model.encode([row])]))
+    }
+
+    file_details.make_hard_link("old/a.snap", "new/a.snap")
+    file_details.make_hard_link("old/a.snap", "new/b.snap")
+    expect_report(Folder { rows: [row, row] }, Folder { rows: [row, row] })
+  })
 }
 
 test "each group's skipped records and ignored files are counted apart" with scenarios {

@@ -1,7 +1,7 @@
 # Notes
 
 ## Open questions about the spec
-- **Should a file with two names count twice?** Here each `.snap` name counts, so a link such as `latest.snap` to a file beside it doubles that file's weight, and can change a verdict. The alternative is to read each file once.
+- **Does a link that leaves its folder and comes back lead out of it?** Here it does, so `old/latest.snap` is an error if it points to `../old/b.snap`, and there's no report. That's an exception to rule 8. A link to `b.snap`, or to its real absolute path, is fine.
 - **Should a last line with no newline be packed?** Here it is, so if an agent dies while writing `1200`, a throughput of `12` is stored. The alternative is to refuse that line.
 
 ## Rules that must always hold
@@ -12,6 +12,7 @@
 5. Every metric gets exactly one verdict: better, worse or indistinguishable.
 6. A file that ends in the middle of a record, or holds a number that can't be a measurement, gives me an error and no verdict. Appending another file to it doesn't hide that.
 7. `compare` never exits with 0 when an overflow could be hiding a regression, or a metric that either group reports has fewer records than I asked for.
+8. Giving a `.snap` file another such name in its folder never changes the report.
 
 ## Other rules
 - A metric is a part of the service that's watched, from a built-in list, and its four numbers are its *measures*. A metric is worse if any measure is worse, even if another is better.
@@ -29,4 +30,5 @@
 - `compare` reads a file as far as it went when it was opened. If an agent was writing just then, that can be inside a record, which is an error.
 - `compare` doesn't look in subfolders. It counts the files and folders that don't end in `.snap` as ignored, and a folder that does is an error.
 - A `.snap` file that doesn't start with the header, even an empty one, is an error. So is the header of another version anywhere in it, and the id 0x4143 ("CA") is reserved for headers. So is the text `CANARY v`, even among the bytes of records with unknown ids.
+- Within one folder, a file counts once, with its skipped records, however many `.snap` names lead to it by symbolic or hard links. The extra names aren't counted as ignored. Copies are separate files, and a file that's in both folders counts once in each.
 - A `.snap` link that leads out of its folder is an error.

@@ -32,12 +32,24 @@ pub fn read_folder(folder: Path) -> Group {
   total = cores.fold(
     files,
     :in_order,
-    Tally.new(),
+    DistinctFiles {},
     name => read_file("{folder}/{name}"),
-    (edit sum, part) => sum.add(part),
+    (edit sum, file) => sum.add(file),
   )
 
-  Group { tally: total, ignored_count: names.size - files.size }
+  Group { tally: total.tally, ignored_count: names.size - files.size }
+}
+
+// This is the same under all of a file's names, and differs for a copy.
+type FileId { device: Int, inode: Int }
+
+type FileTally { id: FileId, tally: Tally }
+
+// The records of some files, each of which counts once, however often it's added.
+type DistinctFiles { ids: Set<FileId> = Set(), tally: Tally = Tally.new() }
+
+fn DistinctFiles.add(edit self, file: FileTally) {
+  if @ids.add(file.id) { @tally.add(file.tally) }
 }
 
 spec fn is_intact(contents: [u8]) -> Bool {
@@ -57,7 +69,7 @@ pub proof fn appending_hides_no_cut(cut: [u8], appended: [u8]) {
   prove record.is_cut_at(cut + appended, cut.size)
 }
 
-fn read_file(path: Path) -> Tally {
+fn read_file(path: Path) -> FileTally {
   // Unless it can't be read, a file is refused exactly when it's damaged, and otherwise each of its
   // entries is added once. That's if nothing changes the file meanwhile.
   claim never uses files except [files.read]
@@ -65,12 +77,15 @@ fn read_file(path: Path) -> Tally {
     if io.holds(path.display(), contents) {
       (if fails BadFile(_) { not is_intact(contents) })
         and if succeeds {
-          is_intact(contents) and result.entries == record.entries(contents)
+          is_intact(contents) and result.tally.entries == record.entries(contents)
         }
     }
   }
 
-  var input = io.reader(path), total = Tally.new()
+  // The id comes from the open file, since a link can be pointed elsewhere at any moment.
+  file = io.open(path)
+  stat = file.stat()
+  var input = file.reader(), total = Tally.new()
   _ = input.fill(record.size)
   if not input.buffered().starts_with(record.header) {
     fail BadFile { name: input.name, offset: 0, problem: "expected the header CANARY v1" }
@@ -134,5 +149,5 @@ fn read_file(path: Path) -> Tally {
     fail BadFile { name: input.name, offset: input.position(), problem: "an incomplete record" }
   }
 
-  total
+  FileTally { id: FileId { device: stat.device, inode: stat.inode }, tally: total }
 }

@@ -15,8 +15,9 @@ pack_day() {
 mkdir old new
 pack_day 2048 > old/1.snap
 pack_day 2050 > new/1.snap  # This is the next 16-bit value.
-for machine in $(seq 2 95); do ln old/1.snap "old/$machine.snap"; done
-for machine in $(seq 2 5); do ln new/1.snap "new/$machine.snap"; done
+for machine in $(seq 2 95); do cp old/1.snap "old/$machine.snap"; done
+for machine in $(seq 2 5); do cp new/1.snap "new/$machine.snap"; done
+ln -s 1.snap old/latest.snap  # This adds no records.
 
 code=0
 "$PROGRAM" compare old new > report || code=$?

@@ -34,6 +34,16 @@ test "pack stops at a bad line, and keeps the records before it" with scenarios 
   })
 }
 
+test "pack refuses a last line that was cut short" with scenarios {
+  with_tool(() => {
+    expect run_command("pack", input: "api 2 8 0 32\napi 2 8 0 3") == CommandResult {
+      exit_code: 2,
+      stdout: "CANARY v1\n{api_record}",
+      stderr: "canary: line 2: no newline at its end, so it may have been cut short\n",
+    }
+  })
+}
+
 test "a wrong command line or a missing file exits with 2" with scenarios {
   with_tool(() => {
     expect run_command("").exit_code == 2

@@ -17,3 +17,11 @@ done
 exec 3>&-
 wait $!
 printf 'CANARY v1\n\002\000\100\112\000\125\031\024\000\174' | cmp - live.snap
+
+# A line may arrive in pieces, and is stored only once it's whole.
+code=0
+{ printf 'api 12.5 80 0.001 70'; sleep 0.2; printf '000\napi 20 80 0.001 12'; } |
+  "$PROGRAM" pack > cut.snap 2> errors || code=$?
+[ "$code" -eq 2 ] || { echo "expected exit code 2, but got $code"; exit 1; }
+grep -q 'line 2: no newline' errors
+cmp live.snap cut.snap

@@ -2,7 +2,6 @@
 
 ## Open questions about the spec
 - **Does a link that leaves its folder and comes back lead out of it?** Here it does, so `old/latest.snap` is an error if it points to `../old/b.snap`, and there's no report. That's an exception to rule 8. A link to `b.snap`, or to its real absolute path, is fine.
-- **Should a last line with no newline be packed?** Here it is, so if an agent dies while writing `1200`, a throughput of `12` is stored. The alternative is to refuse that line.
 
 ## Rules that must always hold
 1. I'm never told that the canary is better or worse if rounding could explain the difference.
@@ -13,6 +12,7 @@
 6. A file that ends in the middle of a record, or holds a number that can't be a measurement, gives me an error and no verdict. Appending another file to it doesn't hide that.
 7. `compare` never exits with 0 when an overflow could be hiding a regression, or a metric that either group reports has fewer records than I asked for.
 8. Giving a `.snap` file another such name in its folder never changes the report.
+9. Wherever its input is cut, `pack` never stores part of a line.
 
 ## Other rules
 - A metric is a part of the service that's watched, from a built-in list, and its four numbers are its *measures*. A metric is worse if any measure is worse, even if another is better.
@@ -26,7 +26,7 @@
 - A stored 0 stands for values from 0 up, since no measurement is negative. Likewise, a stored error rate of 1 stands for values up to 1.
 - Every record has the same weight in a mean, whatever its throughput. Records have no time, so the folders should cover the same period. A second with no requests needs numbers too, or no record.
 - The report's numbers are rounded to five digits, and the verdicts aren't. A true change that's shown as starting at 0 is a difference if it can't be exactly 0.
-- `pack` rounds the decimal as it's written, once. It skips blank lines. It stops at a bad line, such as one with an unknown metric's name, and keeps the records before it. It checks a number's range as a 64-bit float, so `-1e-999` counts as 0.
+- `pack` rounds the decimal as it's written, once. It skips blank lines. It stops at a bad line, such as one with an unknown metric's name, and keeps the records before it. A last line with no newline is a bad line unless it's blank, and its error says "no newline" whatever else is wrong with it. It checks a number's range as a 64-bit float, so `-1e-999` counts as 0.
 - `compare` reads a file as far as it went when it was opened. If an agent was writing just then, that can be inside a record, which is an error.
 - `compare` doesn't look in subfolders. It counts the files and folders that don't end in `.snap` as ignored, and a folder that does is an error.
 - A `.snap` file that doesn't start with the header, even an empty one, is an error. So is the header of another version anywhere in it, and the id 0x4143 ("CA") is reserved for headers. So is the text `CANARY v`, even among the bytes of records with unknown ids.

@@ -27,7 +27,7 @@ That prints:
 The median's stored mean rose by 1, but the true mean may have fallen, so that doesn't count. This is not a test of significance: noise that's larger than the rounding counts as a difference.
 
 ## Commands
-`canary pack [FILE]` reads lines from the file or standard input, and writes their records to standard output as they arrive. A line has a metric's name, the median and tail latency in ms, the error rate from 0 to 1, and the requests per second. The metrics are pages, api, login, search, database and cache, with the ids 1 to 6.
+`canary pack [FILE]` reads lines from the file or standard input, and writes their records to standard output as they arrive. A line has a metric's name, the median and tail latency in ms, the error rate from 0 to 1, and the requests per second. It must end with a newline, so that a line that was cut short is never stored. The metrics are pages, api, login, search, database and cache, with the ids 1 to 6.
 
 `canary compare [--min-records N] BASELINE CANARY` reads the `.snap` files directly in the two folders, and compares each measure's mean. A file counts once in its folder, however many links lead to it. A metric is worse if any of its measures is, and otherwise better if any is. A day of records from 100 machines (52 million) takes about 0.2 s on four cores, once the files are cached.
 
@@ -59,7 +59,7 @@ The claims judge the program by src/binary16.stet, which defines 16-bit floats a
 Apart from the decoder's, these are about runs that finish. They don't rule out a crash.
 
 ## What's only tested
-- Reading lines, accepting the valid ones, refusing the others and writing the records. The decimals at and beside every tie are tried, and the built program is compared with Python's half floats.
+- Reading lines, accepting the valid ones, refusing the others and writing the records. Drawn input is cut at every byte. The decimals at and beside every tie are tried, and the built program is compared with Python's half floats.
 - Finding a folder's files, and putting their records together. Adding one file's totals to another's is proved, but not that the loop over the files does so once for each, whatever its names. That's tried with drawn links.
 - The report: its words, its counts, that it shows each metric once with its own verdict, and the means and ranges in its tables. Along with the exit code, all that is compared with a plain version in exact fractions, on drawn records. The built program's verdicts are compared with Python's too.
 - The command line, including the reading of N, the error messages and the offsets in them.

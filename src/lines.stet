@@ -5,11 +5,12 @@ import ./metrics { Measure, Metric }
 import ./record { Record }
 import ./rounding { Code }
 
-pub type Problem = wrong_word_count | unknown_metric | bad_number(Measure)
+pub type Problem = no_newline | wrong_word_count | unknown_metric | bad_number(Measure)
 
 Problem is Shown {
   fn text(self) -> Text {
     match self {
+      :no_newline => "no newline at its end, so it may have been cut short"
       :wrong_word_count => "expected a metric and four numbers"
       :unknown_metric => "the metric must be one of {Metric.all.map(it => it.name).join(", ")}"
       :bad_number(measure) if measure.is_fraction => "{measure.title} must be a number from 0 to 1"

@@ -38,14 +38,17 @@ fn pack(file: cli.File?) -> u8 {
   var output = copy record.header.bytes, number = 0
   loop {
     // An agent sends a line each second, so what's packed is written before waiting for more.
-    if not input.buffered().has('\n') {
+    var has_newline = input.buffered().has('\n')
+    if not has_newline {
       io.write_stdout(output)
       output.clear()
+      has_newline = wait_for_newline(edit input)
     }
 
     line = input.read_line() else return 0
     number += 1
     if line.trim().is_empty() { continue }
+    if not has_newline { fail BadLine { number, problem: :no_newline } }
     packed = lines.parse(line) catch problem {
       io.write_stdout(output)
       fail BadLine { number, problem }
@@ -53,6 +56,17 @@ fn pack(file: cli.File?) -> u8 {
 
     output.extend(packed.encode())
   }
+}
+
+// Returns false if the input ends first, which `read_line` doesn't tell apart from a newline.
+fn wait_for_newline(edit input: io.Reader) -> Bool {
+  var searched = 0
+  while not input.buffered()[searched..].has('\n') {
+    searched = input.buffered().size
+    if input.fill(searched + 1) == searched { return false }
+  }
+
+  true
 }
 
 fn compare(baseline_folder: Path, canary_folder: Path, min_records: report.MinRecords) -> u8 {

@@ -1,28 +1,33 @@
 # Notes
 
 ## Open questions about the spec
-- **Does a link that leaves its folder and comes back lead out of it?** Here it does, so `old/latest.snap` is an error if it points to `../old/b.snap`, and there's no report. That's an exception to rule 8. A link to `b.snap`, or to its real absolute path, is fine.
+None.
 
 ## Rules that must always hold
 1. I'm never told that the canary is better or worse if rounding could explain the difference.
-2. A regression that rounding can't explain is always called worse, whatever else improved.
+2. A regression that's beyond its allowance for all the true values is always called worse, whatever else improved.
 3. Each number that I pack is stored as the nearest 16-bit value, and a tie goes to the even one.
 4. A record with an unknown metric id is skipped and counted, and never changes a verdict.
 5. Every metric gets exactly one verdict: better, worse or indistinguishable.
 6. A file that ends in the middle of a record, or holds a number that can't be a measurement, gives me an error and no verdict. Appending another file to it doesn't hide that.
-7. `compare` never exits with 0 when an overflow could be hiding a regression, or a metric that either group reports has fewer records than I asked for.
-8. Giving a `.snap` file another such name in its folder never changes the report.
+7. `compare` never exits with 0 when an overflow could be hiding a regression beyond its allowance, or a metric that either group reports has fewer records than I asked for.
+8. Giving a `.snap` file another such name in its folder never changes the report, unless that name is a link that leaves the folder.
 9. Wherever its input is cut, `pack` never stores part of a line.
+10. Tolerances never pass a regression that rounding can't explain, unless it's less than its allowance for all the true values.
+11. Raising a tolerance never fails a canary that passed.
+12. If `suggest` exits with 0 and nothing overflowed, its tolerances call nothing worse or better, however I split those machines into two groups.
 
 ## Other rules
 - A metric is a part of the service that's watched, from a built-in list, and its four numbers are its *measures*. A metric is worse if any measure is worse, even if another is better.
-- Each group's mean per record is compared, and a difference counts only if the sets of means that the two groups could truly have had don't overlap.
-- Neighboring 16-bit values differ, since the tie between them rounds to only one of them. So a steady difference of one step counts, and so does ordinary noise that's larger than the rounding.
+- Each group's mean per record is compared. A measure's *loss* is how far its true mean rose, or for throughput fell, and its *gain* is the opposite. Its *allowance* is its tolerance's amount plus that percentage of the baseline's true mean, and is 0 without a tolerance. Judging by all the true values that round to the records, it's worse if the loss is always more than the allowance, better if the gain always is, and *cleared* if the loss is always less.
+- Neighboring 16-bit values differ, since the tie between them rounds to only one of them. So with no tolerance, a steady difference of one step counts, and so does ordinary noise that's larger than the rounding.
 - If a group has no records for a metric, that metric is indistinguishable, with no table and no line under it. The report says which group has none, and if the other has some, the exit code is 3 unless a metric is worse.
 - `compare --min-records N` takes a whole number from 1 up, which is 1 if it's left out. One from 2^63 up, which no count could reach, is a wrong command line. If a metric has records in both groups, but fewer than N in either, the first line under its table is `too few records: each group needs N`, with commas in N. Skipped records don't count toward N. The line changes no verdict, and makes the exit code 3 unless a metric is worse.
 - Records have no checksum, so damage that leaves possible numbers goes unnoticed. A record that's been zeroed counts as one with an unknown id. Skipped records don't in themselves change the exit code.
 - A value from 65,520 up is stored as infinity, which stands for "at least 65,520". Its group's mean then has no upper bound and is shown with `>=`. That mean can be found higher than the other group's, but never lower.
-- A measure can't be judged if it's indistinguishable and either group has a stored infinity for it. Each such measure gets a line under its metric's table, in the table's order, as in `overflow: can't judge tail latency (ms)`. The line changes no verdict, and makes the exit code 3 unless a metric is worse.
+- A measure that's neither cleared nor worse can't be judged if either group has a stored infinity for it, or failing that, if it would be worse with no tolerance. Each such measure gets one line under its metric's table, in the table's order: `overflow: can't judge tail latency (ms)` in the first case, and `rounding: can't judge tail latency (ms)` in the second. The line changes no verdict, and makes the exit code 3 unless a metric is worse.
+- A line of tolerances is a metric or `*`, a measure, and `10%`, `1.5` or `10% + 1.5`, in that order and with space around the `+`. A number has up to 20 digits, counting every zero, and any point is between two of them. A percentage may be above 100. A comment takes a whole line. As in `pack`, CR LF and a byte-order mark are fine. The file is read before the folders, and the error names its first bad line, counting blank lines and comments.
+- `suggest` counts a file as one machine, even if it was joined from several. A machine counts toward a measure if it has records of the metric and no stored infinity for that measure. Its output is only the file of tolerances, so if it skipped any records for an unknown id, it gives their count on standard error.
 - A stored 0 stands for values from 0 up, since no measurement is negative. Likewise, a stored error rate of 1 stands for values up to 1.
 - Every record has the same weight in a mean, whatever its throughput. Records have no time, so the folders should cover the same period. A second with no requests needs numbers too, or no record.
 - The report's numbers are rounded to five digits, and the verdicts aren't. A true change that's shown as starting at 0 is a difference if it can't be exactly 0.
@@ -31,4 +36,4 @@
 - `compare` doesn't look in subfolders. It counts the files and folders that don't end in `.snap` as ignored, and a folder that does is an error.
 - A `.snap` file that doesn't start with the header, even an empty one, is an error. So is the header of another version anywhere in it, and the id 0x4143 ("CA") is reserved for headers. So is the text `CANARY v`, even among the bytes of records with unknown ids.
 - Within one folder, a file counts once, with its skipped records, however many `.snap` names lead to it by symbolic or hard links. The extra names aren't counted as ignored. Copies are separate files, and a file that's in both folders counts once in each.
-- A `.snap` link that leads out of its folder is an error.
+- A `.snap` link that leads out of its folder is an error, even if it comes back, as `old/latest.snap` does if it points to `../old/b.snap`. A link to `b.snap`, or to its real absolute path, is fine.

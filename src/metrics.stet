@@ -17,12 +17,12 @@ pub inline fn Metric.from_id(id: u16) -> Metric? {
   if 1 <= id <= Metric.all.size { Metric.all[id - 1] } else { none }
 }
 
-// These are in the order that a record holds them.
-pub table Measure | title: Str            | is_fraction: Bool | is_more_better: Bool {
-  median_latency  | "median latency (ms)" | false             | false
-  tail_latency    | "tail latency (ms)"   | false             | false
-  error_rate      | "error rate"          | true              | false
-  throughput      | "throughput (req/s)"  | false             | true
+// These are in the order that a record holds them. `word` names one in a file of tolerances.
+pub table Measure | word: Str    | title: Str            | is_fraction: Bool | is_more_better: Bool {
+  median_latency  | "median"     | "median latency (ms)" | false             | false
+  tail_latency    | "tail"       | "tail latency (ms)"   | false             | false
+  error_rate      | "errors"     | "error rate"          | true              | false
+  throughput      | "throughput" | "throughput (req/s)"  | false             | true
 }
 
 pub inline fn Measure.largest_code(self) -> Code {

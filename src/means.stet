@@ -132,3 +132,44 @@ pub proof fn true_means_differ(a: Range, b: Range, a_total: Int, b_total: Int, s
 
   claim a_total * b.count < b_total * a.count
 }
+
+// Says of two means x and y, in units, that `first * x + second * y + constant > 0`.
+pub data Inequality { first: Integer, second: Integer, constant: Integer }
+
+// Whether both have records, and this holds for every two means that they allow.
+pub fn Inequality.always_holds(self, a: Range, b: Range) -> Bool {
+  claim result == is_always_positive(@first.value(), a, @second.value(), b, @constant.value())
+
+  if a.count <= 0 or b.count <= 0 { return false }
+  a_least = a.least_times(@first) else return false
+  b_least = b.least_times(@second) else return false
+
+  // Everything is multiplied by both counts, since dividing a total by its own would round.
+  least = a_least.mul_int(b.count).add(b_least.mul_int(a.count))
+  order = least.compare(@constant.neg().mul_int(a.count).mul_int(b.count))
+  is_reached = (a.has_ends or @first.is_zero()) and (b.has_ends or @second.is_zero())
+  order > 0 or (order == 0 and not is_reached)
+}
+
+// Returns the lower bound of `weight` times the total, or none if there isn't one.
+fn Range.least_times(self, weight: Integer) -> Integer? {
+  end = if weight.negative { try @high } else { @low }
+  weight.mul(Integer.from_i128(end))
+}
+
+pub spec fn is_always_positive(first: Int, a: Range, second: Int, b: Range, constant: Int) -> Bool {
+  a_end = a.end_for(first) else return false
+  b_end = b.end_for(second) else return false
+  least = first * a_end * b.count + second * b_end * a.count + constant * a.count * b.count
+  a.count > 0
+    and b.count > 0
+    and if a.reaches_end(first) and b.reaches_end(second) { least > 0 } else { least >= 0 }
+}
+
+// The end at which `weight` times the total is least.
+pub spec fn Range.end_for(self, weight: Int) -> i128? {
+  if weight < 0 { @high } else { @low }
+}
+
+// Whether `weight` times the total can be exactly what it is at that end.
+pub spec fn Range.reaches_end(self, weight: Int) -> Bool { @has_ends or weight == 0 }

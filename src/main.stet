@@ -6,6 +6,7 @@ import ./group
 import ./lines
 import ./record
 import ./report
+import ./tolerances { Tolerances }
 
 // Packs per-second metric summaries into 16-bit records, and compares canary against baseline.
 data Options { command: Command }
@@ -69,7 +70,12 @@ fn wait_for_newline(edit input: io.Reader) -> Bool {
   true
 }
 
-fn compare(baseline_folder: Path, canary_folder: Path, min_records: report.MinRecords) -> u8 {
+fn compare(
+  baseline_folder: Path,
+  canary_folder: Path,
+  min_records: report.MinRecords,
+  tolerances: Tolerances,
+) -> u8 {
   // There's no report and no verdict unless both folders were read without an error.
   claim never uses Stdout except [io.write_stdout]
   claim before io.write_stdout(output) {
@@ -77,7 +83,7 @@ fn compare(baseline_folder: Path, canary_folder: Path, min_records: report.MinRe
       any group.read_folder(second) returned canary {
         first == baseline_folder
           and second == canary_folder
-          and output == report.text(baseline, canary, min_records).bytes
+          and output == report.text(baseline, canary, min_records, tolerances).bytes
       }
     }
   }
@@ -87,22 +93,23 @@ fn compare(baseline_folder: Path, canary_folder: Path, min_records: report.MinRe
       any group.read_folder(second) returned canary {
         first == baseline_folder
           and second == canary_folder
-          and result == report.outcome(baseline.tally, canary.tally, min_records).exit_code
+          and result
+            == report.outcome(baseline.tally, canary.tally, min_records, tolerances).exit_code
       }
     }
   }
 
   baseline = group.read_folder(baseline_folder)
   canary = group.read_folder(canary_folder)
-  io.write_stdout(report.text(baseline, canary, min_records))
-  report.outcome(baseline.tally, canary.tally, min_records).exit_code
+  io.write_stdout(report.text(baseline, canary, min_records, tolerances))
+  report.outcome(baseline.tally, canary.tally, min_records, tolerances).exit_code
 }
 
 fn run(command: Command) -> u8 {
   match command {
     :pack(options) => pack(options.file)
     :compare(baseline, canary, options) =>
-      compare(baseline.path(), canary.path(), options.min_records)
+      compare(baseline.path(), canary.path(), options.min_records, Tolerances.new())
   }
 }
 

@@ -97,40 +97,10 @@ fn to_float(units: Integer, divisor: i128) -> F64 {
   units.divide_to_float(product(divisor, units_per_one)) else panic("a mean needs a record")
 }
 
-// Whether both have records, and the highest mean of `a` is short of the lowest mean of `b`.
-pub spec fn lies_below(a: Range, b: Range) -> Bool {
-  high = a.high else return false
-  a.count > 0
-    and b.count > 0
-    and if a.has_ends and b.has_ends {
-      high * b.count < b.low * a.count
-    } else {
-      high * b.count <= b.low * a.count
-    }
-}
-
-pub fn Range.is_below(self, other: Range) -> Bool {
-  claim result == lies_below(self, other)
-
-  high = @high else return false
-  if @count <= 0 or other.count <= 0 { return false }
-
-  // Each side is multiplied by the other's count, since dividing by its own would round.
-  order = product(high, other.count).compare(product(other.low, @count))
-  order < 0 or (order == 0 and not (@has_ends and other.has_ends))
-}
-
 fn product(total: i128, count: Int) -> Integer {
   claim result.value() == total * count
 
   Integer.from_i128(total).mul(Integer.from_int(count))
-}
-
-// Whatever the true totals were, the mean of `a` really is less than the mean of `b`.
-pub proof fn true_means_differ(a: Range, b: Range, a_total: Int, b_total: Int, scale: Int) {
-  require lies_below(a, b), a.allows(a_total, scale), b.allows(b_total, scale)
-
-  claim a_total * b.count < b_total * a.count
 }
 
 // Says of two means x and y, in units, that `first * x + second * y + constant > 0`.
@@ -173,3 +143,23 @@ pub spec fn Range.end_for(self, weight: Int) -> i128? {
 
 // Whether `weight` times the total can be exactly what it is at that end.
 pub spec fn Range.reaches_end(self, weight: Int) -> Bool { @has_ends or weight == 0 }
+
+// Whatever the true totals were, the inequality really does hold for their means.
+pub proof fn true_means_agree(
+  first: Int,
+  a: Range,
+  second: Int,
+  b: Range,
+  constant: Int,
+  a_total: Int,
+  b_total: Int,
+  scale: Int,
+) {
+  require is_always_positive(first, a, second, b, constant)
+  require a.allows(a_total, scale), b.allows(b_total, scale)
+
+  claim first * a_total * b.count
+      + second * b_total * a.count
+      + constant * a.count * b.count * scale
+    > 0
+}

@@ -6,6 +6,8 @@ fn holds(first: Int, a: Range, second: Int, b: Range, constant: Int) -> Bool {
   }.always_holds(a, b)
 }
 
+fn Range.is_below(self, other: Range) -> Bool { holds(-1, self, 1, other, 0) }
+
 test "ranges that only touch overlap if both have their ends" {
   lower = Range { count: 1, low: 0, high: 10, has_ends: each(false, true) }
   upper = Range { count: 3, low: 30, high: 60, has_ends: each(false, true) }

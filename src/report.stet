@@ -3,6 +3,7 @@ import unicode
 import ./group { Group }
 import ./metrics { Measure, Metric }
 import ./tally { Tally, Totals }
+import ./tolerances { Tolerances }
 import ./verdict
 
 // How many records of a metric each group needs.
@@ -14,9 +15,14 @@ pub table Outcome  | exit_code: u8 {
   missing_evidence | 3
 }
 
-pub fn outcome(baseline: Tally, canary: Tally, min_records: MinRecords) -> Outcome {
+pub fn outcome(
+  baseline: Tally,
+  canary: Tally,
+  min_records: MinRecords,
+  tolerances: Tolerances,
+) -> Outcome {
   claim (result is :some_worse) == any metric: Metric {
-    verdict.of_metric(baseline.totals(metric), canary.totals(metric)) is :worse
+    verdict.of_metric(metric, baseline, canary, tolerances) is :worse
   }
 
   // The canary never passes while it's silent about a metric that the baseline reports.
@@ -30,14 +36,16 @@ pub fn outcome(baseline: Tally, canary: Tally, min_records: MinRecords) -> Outco
   claim (result is :none_worse)
     == (result is not :some_worse
       and (any metric: Metric { baseline.totals(metric).count() > 0 })
-      and every metric: Metric { lacks_nothing(metric, baseline, canary, min_records) })
+      and every metric: Metric {
+        lacks_nothing(metric, baseline, canary, min_records, tolerances)
+      })
 
-  if Metric.all.any(it => verdict.of_metric(baseline.totals(it), canary.totals(it)) is :worse) {
+  if Metric.all.any(it => verdict.of_metric(it, baseline, canary, tolerances) is :worse) {
     return :some_worse
   }
 
   if Metric.all.any(it => baseline.totals(it).count() > 0)
-      and Metric.all.all(it => has_evidence(it, baseline, canary, min_records)) {
+      and Metric.all.all(it => has_evidence(it, baseline, canary, min_records, tolerances)) {
     :none_worse
   } else {
     :missing_evidence
@@ -45,51 +53,76 @@ pub fn outcome(baseline: Tally, canary: Tally, min_records: MinRecords) -> Outco
 }
 
 // If either group reports the metric, both have as many records of it as were asked for. And no
-// overflow could be hiding a regression.
-spec fn lacks_nothing(metric: Metric, baseline: Tally, canary: Tally, min_records: Int) -> Bool {
+// measure is in doubt.
+spec fn lacks_nothing(
+  metric: Metric,
+  baseline: Tally,
+  canary: Tally,
+  min_records: Int,
+  tolerances: Tolerances,
+) -> Bool {
   (before, after) = (baseline.totals(metric).count(), canary.totals(metric).count())
   (if before > 0 or after > 0 { before >= min_records and after >= min_records })
     and every measure: Measure {
-      not verdict.overflow_leaves_open(metric, measure, baseline, canary)
+      verdict.doubt_from_records(metric, measure, baseline, canary, tolerances.get(metric, measure))
+        is none
     }
 }
 
-fn has_evidence(metric: Metric, baseline: Tally, canary: Tally, min_records: MinRecords) -> Bool {
-  claim result == lacks_nothing(metric, baseline, canary, min_records)
+fn has_evidence(
+  metric: Metric,
+  baseline: Tally,
+  canary: Tally,
+  min_records: MinRecords,
+  tolerances: Tolerances,
+) -> Bool {
+  claim result == lacks_nothing(metric, baseline, canary, min_records, tolerances)
 
   match (baseline.totals(metric).count(), canary.totals(metric).count()) {
     (0, 0) => true
     (0, _) | (_, 0) => false  // A canary that has stopped reporting mustn't pass for a healthy one.
-    else => doubts(metric, baseline, canary, min_records).is_empty()
+    else => doubts(metric, baseline, canary, min_records, tolerances).is_empty()
   }
 }
 
 // Returns the lines that go under a metric's table. Any one of them keeps the canary from passing.
-fn doubts(metric: Metric, baseline: Tally, canary: Tally, min_records: MinRecords) -> List<Text> {
+fn doubts(
+  metric: Metric,
+  baseline: Tally,
+  canary: Tally,
+  min_records: MinRecords,
+  tolerances: Tolerances,
+) -> List<Text> {
   var found = List<Text>()
   if min(baseline.totals(metric).count(), canary.totals(metric).count()) < min_records {
     found.push("too few records: each group needs {min_records.with_commas()}")
   }
 
   for measure in Measure.all {
-    if verdict.cannot_judge(metric, measure, baseline, canary) {
-      found.push("overflow: can't judge {measure.title}")
+    tolerance = tolerances.get(metric, measure)
+    if verdict.doubt(metric, measure, baseline, canary, tolerance) is some(doubt) {
+      found.push("{doubt.name}: can't judge {measure.title}")
     }
   }
 
   found
 }
 
-pub fn text(baseline: Group, canary: Group, min_records: MinRecords) -> Text {
+pub fn text(
+  baseline: Group,
+  canary: Group,
+  min_records: MinRecords,
+  tolerances: Tolerances,
+) -> Text {
   claim result.contains(skipped_line(baseline.tally.unknown_count, canary.tally.unknown_count))
 
   var output = ""
   for metric in Metric.all {
     (before, after) = (baseline.tally.totals(metric), canary.tally.totals(metric))
-    output.add(heading(metric, before, after))
+    output.add(heading(metric, baseline.tally, canary.tally, tolerances))
     if before.count() > 0 and after.count() > 0 {
-      for line in details(before, after).lines() { output.add("  {line}\n") }
-      for line in doubts(metric, baseline.tally, canary.tally, min_records) {
+      for line in details(metric, before, after, tolerances).lines() { output.add("  {line}\n") }
+      for line in doubts(metric, baseline.tally, canary.tally, min_records, tolerances) {
         output.add("  {line}\n")
       }
     }
@@ -108,19 +141,19 @@ fn skipped_line(baseline: Int, canary: Int) -> Text {
   "records skipped for an unknown metric id: {counts(baseline, canary)}\n"
 }
 
-fn heading(metric: Metric, baseline: Totals, canary: Totals) -> Text {
-  records = match (baseline.count(), canary.count()) {
+fn heading(metric: Metric, baseline: Tally, canary: Tally, tolerances: Tolerances) -> Text {
+  records = match (baseline.totals(metric).count(), canary.totals(metric).count()) {
     (0, 0) => "no records"
     (0, _) => "no baseline records"
     (_, 0) => "no canary records"
-    else => "records: {counts(baseline.count(), canary.count())}"
+    (before, after) => "records: {counts(before, after)}"
   }
 
-  "{metric.name}: {verdict.of_metric(baseline, canary).name} ({records})\n"
+  "{metric.name}: {verdict.of_metric(metric, baseline, canary, tolerances).name} ({records})\n"
 }
 
 // Returns a table with a row for each measure.
-fn details(baseline: Totals, canary: Totals) -> Text {
+fn details(metric: Metric, baseline: Totals, canary: Totals, tolerances: Tolerances) -> Text {
   var rows: List<List<Text>> = [["mean of", "baseline", "canary", "true change", "verdict"]]
   for measure in Measure.all {
     (before, after) = (baseline.range(measure), canary.range(measure))
@@ -129,7 +162,7 @@ fn details(baseline: Totals, canary: Totals) -> Text {
       mean_text(baseline, measure),
       mean_text(canary, measure),
       "{change_text(before.least_rise_to(after))} to {change_text(-after.least_rise_to(before))}",
-      verdict.of_measure(measure, before, after).name,
+      verdict.of_measure(measure, before, after, tolerances.get(metric, measure)).name,
     ])
   }
 

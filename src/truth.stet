@@ -2,7 +2,7 @@
 part proofs/truth
 
 import ./binary16
-import ./means { Range, lies_below }
+import ./means { Range, is_always_positive }
 import ./rounding { Code, one, overflow }
 
 // One measure's true value in each record, which is `numbers[i] / scale` units. These integers have
@@ -20,46 +20,37 @@ spec fn could_be(number: Int, scale: Int, code: Code, is_fraction: Bool) -> Bool
   binary16.rounds_to(number, scale, code) and if is_fraction { number <= scale * (1 << 25) }
 }
 
-spec fn Truth.has_lower_mean_than(self, other: Truth) -> Bool {
-  @numbers.sum() * other.scale * other.numbers.size < other.numbers.sum() * @scale * @numbers.size
+// The mean is the sum of the numbers over this, in units.
+pub spec fn Truth.divisor(self) -> Int { @scale * @numbers.size }
+
+// Whether `first` times the mean of `x`, plus `second` times that of `y`, plus `constant` is
+// above 0.
+pub spec fn is_positive(first: Int, x: Truth, second: Int, y: Truth, constant: Int) -> Bool {
+  first * x.numbers.sum() * y.divisor()
+      + second * y.numbers.sum() * x.divisor()
+      + constant * x.divisor() * y.divisor()
+    > 0
 }
 
-// Whether both have records, and `a` had the lower mean whatever the true values were. Then
-// rounding can't explain the difference.
-pub spec fn is_surely_lower(a: [Code], b: [Code], is_fraction: Bool) -> Bool {
-  opaque
-
-  a.size > 0 and b.size > 0 and every x: Truth, y: Truth {
-    if x.rounds_to(a, is_fraction) and y.rounds_to(b, is_fraction) { x.has_lower_mean_than(y) }
-  }
-}
-
+// The ranges say that an inequality always holds exactly when it does for all the true values.
 pub proof fn ranges_decide(
+  first: Int,
   a: Range,
+  second: Int,
   b: Range,
+  constant: Int,
   a_codes: [Code],
   b_codes: [Code],
   is_fraction: Bool,
 ) {
   require a.is_range_of(a_codes, is_fraction), b.is_range_of(b_codes, is_fraction)
 
-  claim lies_below(a, b) == is_surely_lower(a_codes, b_codes, is_fraction)
-
-  if lies_below(a, b) {
-    prove every x: Truth, y: Truth {
+  claim is_always_positive(first, a, second, b, constant)
+    == (a_codes.size > 0 and b_codes.size > 0 and every x: Truth, y: Truth {
       if x.rounds_to(a_codes, is_fraction) and y.rounds_to(b_codes, is_fraction) {
-        x.has_lower_mean_than(y)
+        is_positive(first, x, second, y, constant)
       }
-    } by {
-      allows_every_true_total(a, a_codes, x, is_fraction)
-
-      // So each true total is in its own range.
-      allows_every_true_total(b, b_codes, y, is_fraction)
-      totals_differ(a, b, x, y)
-    }
-  } else if a.count > 0 and b.count > 0 {
-    overlap_is_explained(a, b, a_codes, b_codes, is_fraction)
-  }
+    })
 }
 
 pub proof fn allows_every_true_total(range: Range, codes: [Code], truth: Truth, is_fraction: Bool) {

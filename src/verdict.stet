@@ -1,42 +1,115 @@
 // Decides whether the canary is better or worse than the baseline.
-import ./means { Range, lies_below }
+import big { Integer }
+import ./means { Inequality, Range }
 import ./metrics { Measure, Metric }
 import ./record
 import ./rounding
-import ./tally { Tally, Totals }
-import ./truth
+import ./tally { Tally }
+import ./tolerances { Tolerance, Tolerances, parts_per_one }
+import ./truth { Truth }
 
 pub type Verdict = better | worse | indistinguishable
 
-// Less is better, except for throughput.
-spec fn is_beaten(measure: Measure, loser: Range, winner: Range) -> Bool {
-  if measure is :throughput { lies_below(loser, winner) } else { lies_below(winner, loser) }
+// How a measure's change compares with its allowance. Each says that the loss and the allowance,
+// with these signs, add up to more than 0.
+pub table Finding | loss_sign: Int | allowance_sign: Int {
+  loss_is_more    | 1              | -1
+  gain_is_more    | -1             | -1
+  loss_is_less    | -1             | 1
 }
 
-pub fn of_measure(measure: Measure, baseline: Range, canary: Range) -> Verdict {
-  claim (result is :worse) == is_beaten(measure, canary, baseline)
-  claim (result is :better) == (result is not :worse and is_beaten(measure, baseline, canary))
+// Returns the finding as an inequality about the baseline's mean and the canary's.
+fn Finding.inequality(self, measure: Measure, tolerance: Tolerance) -> Inequality {
+  rise_sign = if measure.is_more_better { -@loss_sign } else { @loss_sign }
+  rise = Integer.from_i128(parts_per_one).mul_int(rise_sign)
+  Inequality {
+    first: tolerance.share.to_integer().mul_int(@allowance_sign).sub(rise),
+    second: rise,
+    constant: tolerance.amount.to_integer().mul_int(@allowance_sign * means.units_per_one),
+  }
+}
 
-  rose = baseline.is_below(canary)
-  fell = canary.is_below(baseline)
-  (got_better, got_worse) = if measure.is_more_better { (rose, fell) } else { (fell, rose) }
-  if got_worse { :worse } else if got_better { :better } else { :indistinguishable }
+pub fn of_measure(
+  measure: Measure,
+  baseline: Range,
+  canary: Range,
+  tolerance: Tolerance,
+) -> Verdict {
+  if Finding.loss_is_more.inequality(measure, tolerance).always_holds(baseline, canary) {
+    :worse
+  } else if Finding.gain_is_more.inequality(measure, tolerance).always_holds(baseline, canary) {
+    :better
+  } else {
+    :indistinguishable
+  }
+}
+
+fn is_cleared(measure: Measure, baseline: Range, canary: Range, tolerance: Tolerance) -> Bool {
+  Finding.loss_is_less.inequality(measure, tolerance).always_holds(baseline, canary)
+}
+
+// Whether the finding is right if these were the true values.
+spec fn Finding.is_true_of(
+  self,
+  measure: Measure,
+  tolerance: Tolerance,
+  baseline: Truth,
+  canary: Truth,
+) -> Bool {
+  // These are the two means and the number 1, over a common divisor.
+  before = baseline.numbers.sum() * canary.divisor()
+  after = canary.numbers.sum() * baseline.divisor()
+  one = (1 << 25) * baseline.divisor() * canary.divisor()
+
+  loss = parts_per_one * if measure is :throughput { before - after } else { after - before }
+  allowance = tolerance.amount.value() * one + tolerance.share.value() * before
+  match self {
+    :loss_is_more => loss > allowance
+    :gain_is_more => -loss > allowance
+    :loss_is_less => loss < allowance
+  }
+}
+
+// Whether both groups have records, and the finding is right whatever their true values were.
+pub spec fn is_sure(
+  finding: Finding,
+  metric: Metric,
+  measure: Measure,
+  baseline: Tally,
+  canary: Tally,
+  tolerance: Tolerance,
+) -> Bool {
+  opaque
+
+  before = record.column(baseline.entries, metric, Int(measure))
+  after = record.column(canary.entries, metric, Int(measure))
+  before.size > 0 and after.size > 0 and every x: Truth, y: Truth {
+    if x.rounds_to(before, measure is :error_rate) and y.rounds_to(after, measure is :error_rate) {
+      finding.is_true_of(measure, tolerance, x, y)
+    }
+  }
 }
 
 // A gain in one measure never hides a regression in another.
-pub fn of_metric(baseline: Totals, canary: Totals) -> Verdict {
+pub fn of_metric(
+  metric: Metric,
+  baseline: Tally,
+  canary: Tally,
+  tolerances: Tolerances,
+) -> Verdict {
   claim (result is :worse) == any measure: Measure {
-    is_beaten(measure, canary.range(measure), baseline.range(measure))
+    is_sure(:loss_is_more, metric, measure, baseline, canary, tolerances.get(metric, measure))
   }
 
   claim (result is :better)
     == (result is not :worse and any measure: Measure {
-      is_beaten(measure, baseline.range(measure), canary.range(measure))
+      is_sure(:gain_is_more, metric, measure, baseline, canary, tolerances.get(metric, measure))
     })
 
   var overall = Verdict.indistinguishable
   for measure in Measure.all {
-    match of_measure(measure, baseline.range(measure), canary.range(measure)) {
+    (before, after) = (baseline.totals(metric).range(measure), canary.totals(metric).range(measure))
+    match of_measure(measure, before, after, tolerances.get(metric, measure)) {
       :worse => return :worse
       :better => overall = :better
       :indistinguishable => {}
@@ -48,107 +121,77 @@ pub fn of_metric(baseline: Totals, canary: Totals) -> Verdict {
 
 // If the two groups could have had the same true mean, no difference is reported.
 pub proof fn rounding_is_never_blamed(
-  measure: Measure,
-  baseline: Range,
-  canary: Range,
-  baseline_total: Int,
-  canary_total: Int,
-  scale: Int,
-) {
-  require baseline.allows(baseline_total, scale), canary.allows(canary_total, scale)
-  require baseline_total * canary.count == canary_total * baseline.count
-
-  claim of_measure(measure, baseline, canary) is :indistinguishable
-
-  if lies_below(baseline, canary) {
-    means.true_means_differ(baseline, canary, baseline_total, canary_total, scale)
-  }
-
-  if lies_below(canary, baseline) {
-    means.true_means_differ(canary, baseline, canary_total, baseline_total, scale)
-  }
-}
-
-// Whether the records of `loser` did worse on this measure, whatever their true values were.
-spec fn surely_lost(metric: Metric, measure: Measure, loser: Tally, winner: Tally) -> Bool {
-  lost = record.column(loser.entries, metric, Int(measure))
-  won = record.column(winner.entries, metric, Int(measure))
-  if measure is :throughput {
-    truth.is_surely_lower(lost, won, is_fraction: false)
-  } else {
-    truth.is_surely_lower(won, lost, is_fraction: measure is :error_rate)
-  }
-}
-
-// From the records to the verdict: a difference is reported exactly when rounding can't explain it.
-pub proof fn verdict_follows_the_records(metric: Metric, baseline: Tally, canary: Tally) {
-  spec found = of_metric(baseline.totals(metric), canary.totals(metric))
-  spec got_worse = any measure: Measure { surely_lost(metric, measure, canary, baseline) }
-  spec got_better = any measure: Measure { surely_lost(metric, measure, baseline, canary) }
-  claim (found is :worse) == got_worse
-  claim (found is :better) == (got_better and not got_worse)
-
-  prove every measure: Measure {
-    is_beaten(measure, canary.totals(metric).range(measure), baseline.totals(metric).range(measure))
-      == surely_lost(metric, measure, canary, baseline)
-  } by {
-    beaten_is_surely_lost(metric, measure, canary, baseline)
-  }
-
-  // The same goes for a gain.
-  prove every measure: Measure {
-    is_beaten(measure, baseline.totals(metric).range(measure), canary.totals(metric).range(measure))
-      == surely_lost(metric, measure, baseline, canary)
-  } by {
-    beaten_is_surely_lost(metric, measure, baseline, canary)
-  }
-}
-
-pub proof fn beaten_is_surely_lost(metric: Metric, measure: Measure, loser: Tally, winner: Tally) {
-  spec (a, b) = (loser.totals(metric).range(measure), winner.totals(metric).range(measure))
-  claim is_beaten(measure, a, b) == surely_lost(metric, measure, loser, winner)
-
-  spec a_codes = record.column(loser.entries, metric, Int(measure))
-  spec b_codes = record.column(winner.entries, metric, Int(measure))
-  truth.ranges_decide(a, b, a_codes, b_codes, measure is :error_rate)
-
-  // Less is better, except for throughput.
-  truth.ranges_decide(b, a, b_codes, a_codes, measure is :error_rate)
-}
-
-// Whether either group stored an infinity for this measure, and neither surely did worse on it.
-pub spec fn overflow_leaves_open(
   metric: Metric,
   measure: Measure,
   baseline: Tally,
   canary: Tally,
-) -> Bool {
-  (record.column(baseline.entries, metric, Int(measure)).has(rounding.overflow)
-      or record.column(canary.entries, metric, Int(measure)).has(rounding.overflow))
-    and not surely_lost(metric, measure, baseline, canary)
-    and not surely_lost(metric, measure, canary, baseline)
+  tolerance: Tolerance,
+  x: Truth,
+  y: Truth,
+) {
+  require x.rounds_to(record.column(baseline.entries, metric, Int(measure)), measure is :error_rate)
+  require y.rounds_to(record.column(canary.entries, metric, Int(measure)), measure is :error_rate)
+  require x.numbers.sum() * y.divisor() == y.numbers.sum() * x.divisor()
+
+  spec (before, after) =
+    (baseline.totals(metric).range(measure), canary.totals(metric).range(measure))
+  claim of_measure(measure, before, after, tolerance) is :indistinguishable
 }
 
-// A value that overflowed could have been any size, so it can hide any regression.
-pub fn cannot_judge(metric: Metric, measure: Measure, baseline: Tally, canary: Tally) -> Bool {
-  claim result == overflow_leaves_open(metric, measure, baseline, canary)
+// Why a measure can't be judged. The report prints these names.
+pub type Doubt = overflow | rounding
 
-  proof beaten_is_surely_lost(metric, measure, baseline, canary)
-  proof beaten_is_surely_lost(metric, measure, canary, baseline)
+// A measure that's neither worse nor cleared may have lost more than its allowance. That's a doubt
+// if a value overflowed, and so could have been any size, or if there surely was a loss.
+pub spec fn doubt_from_records(
+  metric: Metric,
+  measure: Measure,
+  baseline: Tally,
+  canary: Tally,
+  tolerance: Tolerance,
+) -> Doubt? {
+  if is_sure(:loss_is_more, metric, measure, baseline, canary, tolerance)
+      or is_sure(:loss_is_less, metric, measure, baseline, canary, tolerance) {
+    none
+  } else if record.column(baseline.entries, metric, Int(measure)).has(rounding.overflow)
+      or record.column(canary.entries, metric, Int(measure)).has(rounding.overflow) {
+    :overflow
+  } else if is_sure(:loss_is_more, metric, measure, baseline, canary, Tolerance.zero()) {
+    :rounding
+  } else {
+    none
+  }
+}
+
+pub fn doubt(
+  metric: Metric,
+  measure: Measure,
+  baseline: Tally,
+  canary: Tally,
+  tolerance: Tolerance,
+) -> Doubt? {
+  claim result == doubt_from_records(metric, measure, baseline, canary, tolerance)
+
   (before, after) = (baseline.totals(metric).range(measure), canary.totals(metric).range(measure))
-  (before.high is none or after.high is none)
-    and of_measure(measure, before, after) is :indistinguishable
+  if of_measure(measure, before, after, tolerance) is :worse { return none }
+  if is_cleared(measure, before, after, tolerance) { return none }
+  if before.high is none or after.high is none { return :overflow }
+  if of_measure(measure, before, after, Tolerance.zero()) is :worse { :rounding } else { none }
 }
 
 // Two groups that differ only in their unknown records get the same verdicts against any other.
-pub proof fn unknown_records_change_no_verdict(metric: Metric, a: Tally, b: Tally, other: Tally) {
+pub proof fn unknown_records_change_no_verdict(
+  metric: Metric,
+  a: Tally,
+  b: Tally,
+  other: Tally,
+  tolerances: Tolerances,
+) {
   require a.entries.filter(entry => entry is not :unknown_metric)
     == b.entries.filter(entry => entry is not :unknown_metric)
 
-  claim of_metric(a.totals(metric), other.totals(metric))
-    == of_metric(b.totals(metric), other.totals(metric))
-  claim of_metric(other.totals(metric), a.totals(metric))
-    == of_metric(other.totals(metric), b.totals(metric))
+  claim of_metric(metric, a, other, tolerances) == of_metric(metric, b, other, tolerances)
+  claim of_metric(metric, other, a, tolerances) == of_metric(metric, other, b, tolerances)
 
   prove every i in 0..4 { a.totals(metric).ranges[i] == b.totals(metric).ranges[i] } by {
     record.column_skips_unknown(a.entries, metric, i)

@@ -105,62 +105,3 @@ proof fn placed_sum(codes: [Code], room: Int, share: Int, whole: Int, is_fractio
     placed_sum(codes[..codes.size - 1], room, share, whole, is_fraction)
   }
 }
-
-proof fn totals_differ(a: Range, b: Range, x: Truth, y: Truth) {
-  require lies_below(a, b), a.count == x.numbers.size, b.count == y.numbers.size
-  require a.allows(x.numbers.sum(), x.scale), b.allows(y.numbers.sum(), y.scale)
-
-  claim x.has_lower_mean_than(y)
-
-  means.true_means_differ(
-    a,
-    b,
-    x.numbers.sum() * y.scale,
-    y.numbers.sum() * x.scale,
-    x.scale * y.scale,
-  )
-}
-
-// Finds true values with which `a` doesn't have the lower mean. They're at the top of `a` and the
-// bottom of `b`, or just inside if those aren't both included.
-proof fn overlap_is_explained(
-  a: Range,
-  b: Range,
-  a_codes: [Code],
-  b_codes: [Code],
-  is_fraction: Bool,
-) {
-  require a.is_range_of(a_codes, is_fraction), b.is_range_of(b_codes, is_fraction)
-  require not lies_below(a, b), a.count > 0, b.count > 0
-
-  claim not is_surely_lower(a_codes, b_codes, is_fraction)
-
-  widths_add_up(a_codes, 1, is_fraction)
-  widths_add_up(b_codes, 1, is_fraction)
-  prove a.low >= 0 and b.low >= 0
-  spec top = if a.high is some(high) { high + 0 } else { a.low + b.low * a.count + 1 }
-  spec inset = if a.has_ends and b.has_ends { 0 } else { 1 }
-  spec scale = a.count + b.count
-  spec (a_total, b_total) = (top * scale - inset, b.low * scale + inset)
-  prove top > a.low and top * b.count >= b.low * a.count + inset
-  prove a.allows(a_total, scale) and b.allows(b_total, scale)
-  prove a_total * b.count >= b_total * a.count
-
-  spec (x, y) = (
-    spread(a, a_codes, a_total, scale, is_fraction),
-    spread(b, b_codes, b_total, scale, is_fraction),
-  )
-  spread_is_true(a, a_codes, a_total, scale, is_fraction)
-  spread_is_true(b, b_codes, b_total, scale, is_fraction)
-  same_order(x, y, a_total, b_total, scale)
-  prove x.rounds_to(a_codes, is_fraction)
-    and y.rounds_to(b_codes, is_fraction)
-    and not x.has_lower_mean_than(y)
-}
-
-proof fn same_order(x: Truth, y: Truth, x_total: Int, y_total: Int, scale: Int) {
-  require scale > 0, x.scale > 0, y.scale > 0, x_total * y.numbers.size >= y_total * x.numbers.size
-  require x.numbers.sum() * scale == x_total * x.scale, y.numbers.sum() * scale == y_total * y.scale
-
-  claim not x.has_lower_mean_than(y)
-}

@@ -20,11 +20,15 @@ data Pack { file: cli.File? }
 
 data Compare {
   min_records: report.MinRecords = 1,  // how many records of a metric each group needs to pass
+  tolerances: cli.File?,  // how much change to accept, in lines such as `api tail 10% + 1.5`
 }
 
 Options is cli.Cli { command as "COMMAND" }
 Pack is cli.Cli { file as "FILE" }
-Compare is cli.Cli { min_records as "--min-records N" }
+
+Compare is cli.Cli {
+  min_records as "--min-records N", tolerances as "--tolerances FILE"
+}
 
 const exit_trouble = 2
 
@@ -108,8 +112,15 @@ fn compare(
 fn run(command: Command) -> u8 {
   match command {
     :pack(options) => pack(options.file)
-    :compare(baseline, canary, options) =>
-      compare(baseline.path(), canary.path(), options.min_records, Tolerances.new())
+    :compare(baseline, canary, options) => {
+      accepted = if options.tolerances is some(file) {
+        tolerances.read_file(file.path())
+      } else {
+        Tolerances.new()
+      }
+
+      compare(baseline.path(), canary.path(), options.min_records, accepted)
+    }
   }
 }
 

@@ -154,20 +154,31 @@ fn heading(metric: Metric, baseline: Tally, canary: Tally, tolerances: Tolerance
 
 // Returns a table with a row for each measure.
 fn details(metric: Metric, baseline: Totals, canary: Totals, tolerances: Tolerances) -> Text {
-  var rows: List<List<Text>> = [["mean of", "baseline", "canary", "true change", "verdict"]]
+  var rows: List<List<Text>> = [
+    ["mean of", "baseline", "canary", "true change", "tolerance", "verdict"],
+  ]
   for measure in Measure.all {
     (before, after) = (baseline.range(measure), canary.range(measure))
+    tolerance = tolerances.get(metric, measure)
     rows.push([
       measure.title,
       mean_text(baseline, measure),
       mean_text(canary, measure),
       "{change_text(before.least_rise_to(after))} to {change_text(-after.least_rise_to(before))}",
-      verdict.of_measure(measure, before, after, tolerances.get(metric, measure)).name,
+      tolerance.text,
+      verdict.of_measure(measure, before, after, tolerance).name,
     ])
   }
 
+  if tolerances.is_from_file {
+    return unicode.format_table(rows, [:left, :right, :right, :right, :right, :left])
+  }
+
+  for edit row in rows { _ = row.remove(tolerance_column) }
   unicode.format_table(rows, [:left, :right, :right, :right, :left])
 }
+
+const tolerance_column = 4
 
 fn mean_text(totals: Totals, measure: Measure) -> Text {
   range = totals.range(measure)

@@ -24,9 +24,9 @@ pub fn Tolerance.zero() -> Tolerance {
 }
 
 // A key with no metric is that of a `*` line.
-pub type Tolerances { lines: Map<(Metric?, Measure), Tolerance> }
+pub type Tolerances { lines: Map<(Metric?, Measure), Tolerance>, pub readonly is_from_file: Bool }
 
-pub fn Tolerances.new() -> Tolerances { Tolerances { lines: Map() } }
+pub fn Tolerances.new() -> Tolerances { Tolerances { lines: Map(), is_from_file: false } }
 
 pub fn Tolerances.get(self, metric: Metric, measure: Measure) -> Tolerance {
   if @lines.get((metric, measure)) is some(own) { return own }
@@ -56,7 +56,8 @@ BadLine is Shown {
 }
 
 pub fn read_file(path: Path) -> Tolerances {
-  var input = io.reader(path), found = Tolerances.new(), number = 0
+  var input = io.reader(path), number = 0
+  var found = Tolerances { lines: Map(), is_from_file: true }
   while input.read_line() is some(line) {
     number += 1
     found.add_line(line) catch problem { fail BadLine { name: input.name, number, problem } }

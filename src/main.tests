@@ -3,7 +3,7 @@ import file_details
 import random { Rng }
 import server/scenarios { CommandResult, run_command, write_file }
 import ./model { Row }
-import ./model_report { Folder }
+import ./model_report { Folder, Limit }
 
 fn with_tool(scene: fn()) { scenarios.run(main, autostart: false, scene) }
 
@@ -462,10 +462,20 @@ fn check_report(baseline: Folder, canary: Folder, min_records: Int? = none) {
 }
 
 // Compares the folders as they are on the disk, which should come to these records.
-fn expect_report(baseline: Folder, canary: Folder, min_records: Int? = none) {
-  option = if min_records is some(count) { "--min-records {count}" } else { "" }
-  result = run_command("compare {option} old new")
-  expected = model_report.report(baseline, canary, min_records else 1)
+fn expect_report(
+  baseline: Folder,
+  canary: Folder,
+  min_records: Int? = none,
+  limits: List<Limit>? = none,
+) {
+  var options = if min_records is some(count) { "--min-records {count}" } else { "" }
+  if limits is some(all) {
+    write_file("limits.txt", all.map(it => it.line()).join(""))
+    options.add(" --tolerances limits.txt")
+  }
+
+  result = run_command("compare {options} old new")
+  expected = model_report.report(baseline, canary, min_records else 1, limits)
   expect result.stdout.lines().map(line => line.words().list().join(" ")) == expected.lines
   expect result.exit_code == expected.exit_code and result.stderr == ""
 }
@@ -780,5 +790,42 @@ test "an empty file of tolerances only adds the column" with scenarios {
     result = compare_with("", "api 20 80 0 100", "api 20 81 0 100")
     expect result.exit_code == 1
     expect result.stdout.lines()[4].ends_with("+1.0625          0  worse")
+  })
+}
+
+// Most amounts are a few quarters of the step at their measure's center, where rounding decides.
+fn draw_limits(edit rng: Rng, centers: [Int]) -> List<Limit> {
+  var limits = List<Limit>()
+  for id in 0..=6 {
+    for index, center in centers {
+      if rng.below(3) == 0 { continue }
+      step = (model.value(center + 1) - model.value(center)) >> 13
+      percent = if rng.below(2) == 0 { 0 } else { [1, 25, 50, 99, 100, 101, 300][rng.below(7)] }
+      amount = if rng.below(6) == 0 {
+        rng.below(1 << rng.below(30))
+      } else {
+        step * rng.below(9) / 4
+      }
+
+      limits.push(Limit { id, index, percent, amount })
+    }
+  }
+
+  rng.shuffle(edit limits)
+  limits
+}
+
+test "the whole report matches the model's, with drawn tolerances" (seed: u64) with scenarios {
+  var rng = random.new(seed)
+  ids = [1, 2, 3, 4, 5, 6].filter(_ => rng.below(2) == 0)
+  centers = List.filled_by(4, _ => draw_bits(edit rng))
+  moved = centers.map(bits => bits + rng.below(3) - 1)
+  (baseline, canary) = (draw_folder(edit rng, ids, centers), draw_folder(edit rng, ids, moved))
+  with_tool(() => {
+    write_folder("old", baseline)
+    write_folder("new", canary)
+    for _ in 0..3 {
+      expect_report(baseline, canary, 1 + rng.below(2), draw_limits(edit rng, centers))
+    }
   })
 }

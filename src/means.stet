@@ -97,7 +97,7 @@ fn to_float(units: Integer, divisor: i128) -> F64 {
   units.divide_to_float(product(divisor, units_per_one)) else panic("a mean needs a record")
 }
 
-fn product(total: i128, count: Int) -> Integer {
+pub fn product(total: i128, count: Int) -> Integer {
   claim result.value() == total * count
 
   Integer.from_i128(total).mul(Integer.from_int(count))

@@ -102,3 +102,11 @@ fn parse_number(word: Str, shift: Int) -> Nat fails Problem {
   digits = Nat.parse_decimal("{whole}{fraction}", max_digits) else fail :bad_number
   digits.mul(Nat.from_u64(10).pow(shift - fraction.size))
 }
+
+// Writes this many parts as a number, with no exponent and no needless zeros.
+pub fn amount_text(parts: i128) -> Text {
+  require parts >= 0
+
+  fraction = "{parts % parts_per_one}".pad_start(places, '0')
+  "{parts / parts_per_one}.{fraction}".trim_end_chars("0").trim_suffix(".")
+}

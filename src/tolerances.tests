@@ -80,3 +80,13 @@ test "any other line is refused" {
   expect of_lines("api tail 1\napi tail 1") fails :repeated
   expect of_lines("* tail 1\napi tail 2\n* tail 3%") fails :repeated
 }
+
+test "every amount that could be suggested reads back exactly" {
+  for exponent in 12..=24 {
+    for digits in 10..100 {
+      parts = with_zeros("{digits}", exponent)
+      written = amount_text(Nat.parse_decimal(parts)?.to_integer().to_i128() else panic("it fits"))
+      expect parts_of(written) == ("0", parts)
+    }
+  }
+}

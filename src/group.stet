@@ -17,27 +17,36 @@ BadFile is Shown {
 }
 
 pub fn read_folder(folder: Path) -> Group {
+  read_machines(folder, (), (edit _, _) => {}).0
+}
+
+// Also adds each file's own records to `initial`, once however many names the file has.
+pub fn read_machines<S: Owned>(
+  folder: Path,
+  take initial: S,
+  add: concurrent fn(edit S, Tally),
+) -> (Group, S) {
   // One file that's refused is enough to refuse the folder, and only the other names are ignored.
   claim if succeeds { read_file never failed }
   claim if succeeds {
     any io.list_names(listed) returned names {
       listed == folder
         and read_file.calls.size == names.count(name => name.ends_with(extension))
-        and result.ignored_count == names.count(name => not name.ends_with(extension))
+        and result.0.ignored_count == names.count(name => not name.ends_with(extension))
     }
   }
 
   names = io.list_names(folder)
   files = names.filter(name => name.ends_with(extension))
-  total = cores.fold(
+  (total, machines) = cores.fold(
     files,
     :in_order,
-    DistinctFiles {},
+    (DistinctFiles {}, initial),
     name => read_file("{folder}/{name}"),
-    (edit sum, file) => sum.add(file),
+    (edit sum, file) => if sum.0.add(file) { add(edit sum.1, file.tally) },
   )
 
-  Group { tally: total.tally, ignored_count: names.size - files.size }
+  (Group { tally: total.tally, ignored_count: names.size - files.size }, machines)
 }
 
 // This is the same under all of a file's names, and differs for a copy.
@@ -48,8 +57,11 @@ type FileTally { id: FileId, tally: Tally }
 // The records of some files, each of which counts once, however often it's added.
 type DistinctFiles { ids: Set<FileId> = Set(), tally: Tally = Tally.new() }
 
-fn DistinctFiles.add(edit self, file: FileTally) {
-  if @ids.add(file.id) { @tally.add(file.tally) }
+// Returns whether the file is new.
+fn DistinctFiles.add(edit self, file: FileTally) -> Bool {
+  is_new = @ids.add(file.id)
+  if is_new { @tally.add(file.tally) }
+  is_new
 }
 
 spec fn is_intact(contents: [u8]) -> Bool {

@@ -6,6 +6,7 @@ import ./group
 import ./lines
 import ./record
 import ./report
+import ./suggestion { Spreads }
 import ./tolerances { Tolerances }
 
 // Packs per-second metric summaries into 16-bit records, and compares canary against baseline.
@@ -15,6 +16,8 @@ type Command =
   | pack(Pack)  // write a record for each line of METRIC MEDIAN TAIL ERROR_RATE THROUGHPUT
   // judge each metric, from two folders of .snap files
   | compare(baseline: cli.File, canary: cli.File, Compare)
+  // print a file of tolerances, from a folder of machines that run one release
+  | suggest(folder: cli.File)
 
 data Pack { file: cli.File? }
 
@@ -109,6 +112,25 @@ fn compare(
   report.outcome(baseline.tally, canary.tally, min_records, tolerances).exit_code
 }
 
+fn suggest(folder: Path) -> u8 {
+  // Nothing is printed unless the folder was read without an error.
+  claim never uses Stdout except [io.write_stdout]
+  claim before io.write_stdout(_) { group.read_machines returned _ }
+
+  (machines, spreads) =
+    group.read_machines(folder, Spreads.new(), (edit sum, machine) => sum.add(machine))
+  found = spreads.suggestion(machines.tally)
+  io.write_stdout(found.text)
+
+  // The file has no line for this count, and a skipped record mustn't go unnoticed.
+  skipped = machines.tally.unknown_count
+  if skipped > 0 {
+    io.print_error("records skipped for an unknown metric id: {skipped.with_commas()}")
+  }
+
+  if found.is_complete { 0 } else { report.Outcome.missing_evidence.exit_code }
+}
+
 fn run(command: Command) -> u8 {
   match command {
     :pack(options) => pack(options.file)
@@ -121,6 +143,7 @@ fn run(command: Command) -> u8 {
 
       compare(baseline.path(), canary.path(), options.min_records, accepted)
     }
+    :suggest(folder) => suggest(folder.path())
   }
 }
 

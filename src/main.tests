@@ -829,3 +829,81 @@ test "the whole report matches the model's, with drawn tolerances" (seed: u64) w
     }
   })
 }
+
+// Writes a file for each machine's lines.
+fn write_machines(machines: [Str]) {
+  for i, text in machines { write_file("old/{i}.snap", packed(text)) }
+}
+
+test "suggest prints an amount above each spread, and counts what it skipped" with scenarios {
+  with_tool(() => {
+    write_machines([
+      "api 20 80 0 3072\napi 24 80 0 3072",
+      "api 21 100 0 3072",
+      "api 20 84 0 3072",
+      "api 21 192 0 3072",
+      "api 21 96 0 3072",
+      "api 25 70000 0 3072",
+      "",
+    ])
+    write_file(
+      "old/1.snap",
+      packed("api 21 100 0 3072") + model.encode([Row { id: 9, bits: [0; 4] }]),
+    )
+    expect run_command("suggest old") == CommandResult {
+      stdout: "api median 5.1\napi tail 120\napi errors 0.00000003\napi throughput 2.1\n",
+      stderr: "records skipped for an unknown metric id: 1\n",
+    }
+  })
+}
+
+test "suggest needs five machines for each measure" with scenarios {
+  with_tool(() => {
+    write_machines([
+      "cache 2 8 0 100\napi 20 80 0 100",
+      "api 20 80 0.0078125 101",
+      "api 20 80 0 102",
+      "api 20 70000 0 98",
+      "api 20 80 0 99",
+    ])
+    result = run_command("suggest old")
+    expect result.exit_code == 3 and result.stderr == ""
+    expect result.stdout == """
+      api median 0.016
+      # api tail: too few machines
+      api errors 0.0079
+      api throughput 4.1
+      # cache median: too few machines
+      # cache tail: too few machines
+      # cache errors: too few machines
+      # cache throughput: too few machines
+
+      """
+  })
+}
+
+test "suggest counts a file as one machine, however many names it has" with scenarios {
+  with_tool(() => {
+    write_machines(["api 2 8 0 32"; 4])
+    file_details.make_symlink("0.snap", "old/latest.snap")
+    file_details.make_hard_link("old/1.snap", "old/hard.snap")
+    write_file("old/4.snap.old", packed("api 2 8 0 32"))
+    result = run_command("suggest old")
+    expect result.exit_code == 3 and result.stdout.count("too few machines") == 4
+
+    write_machines(["api 2 8 0 32"; 5])
+    expect run_command("suggest old").exit_code == 0
+  })
+}
+
+test "suggest prints nothing if there are no records, or a file is damaged" with scenarios {
+  with_tool(() => {
+    write_machines([""; 5])
+    expect run_command("suggest old") == CommandResult { exit_code: 3 }
+
+    write_machines(["api 2 8 0 32"; 5])
+    write_file("old/cut.snap", packed("api 2 8 0 32")[..19])
+    expect run_command("suggest old") == refusal("old/cut.snap", "byte 10: an incomplete record")
+    expect run_command("suggest gone") == refusal("\"gone\"", "no such file or folder")
+  })
+}

@@ -33,3 +33,18 @@ database: indistinguishable (records: 8,208,000 baseline, 432,000 canary)
 cache: indistinguishable (records: 8,208,000 baseline, 432,000 canary)
 records skipped for an unknown metric id: 0 baseline, 0 canary
 END
+
+# The baseline's machines are alike, so their spread is only the rounding.
+"$PROGRAM" suggest old > suggested
+[ "$(wc -l < suggested)" -eq 24 ]
+grep -qx 'api median 1.6' suggested
+
+# The true change is up to 3.5 ms, so that leaves the median in doubt.
+code=0
+"$PROGRAM" compare --tolerances suggested old new > report || code=$?
+[ "$code" -eq 3 ] || { echo "expected exit code 3, but got $code"; exit 1; }
+[ "$(grep "can't judge" report)" = "  rounding: can't judge median latency (ms)" ]
+
+# It can't be exactly 3.5, so that much clears it. Tolerances may come through a pipe.
+sed 's/^api median .*/api median 3.5/' suggested |
+  "$PROGRAM" compare --tolerances /dev/stdin old new > report

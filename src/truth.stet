@@ -51,6 +51,22 @@ pub proof fn ranges_decide(
         is_positive(first, x, second, y, constant)
       }
     })
+
+  if is_always_positive(first, a, second, b, constant) {
+    prove every x: Truth, y: Truth {
+      if x.rounds_to(a_codes, is_fraction) and y.rounds_to(b_codes, is_fraction) {
+        is_positive(first, x, second, y, constant)
+      }
+    } by {
+      allows_every_true_total(a, a_codes, x, is_fraction)
+
+      // So each true total is in its own range.
+      allows_every_true_total(b, b_codes, y, is_fraction)
+      totals_agree(first, a, second, b, constant, x, y)
+    }
+  } else if a.count > 0 and b.count > 0 {
+    exception_is_true(first, a, second, b, constant, a_codes, b_codes, is_fraction)
+  }
 }
 
 pub proof fn allows_every_true_total(range: Range, codes: [Code], truth: Truth, is_fraction: Bool) {

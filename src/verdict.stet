@@ -1,4 +1,6 @@
 // Decides whether the canary is better or worse than the baseline.
+part proofs/verdict
+
 import big { Integer }
 import ./means { Inequality, Range }
 import ./metrics { Measure, Metric }
@@ -18,15 +20,25 @@ pub table Finding | loss_sign: Int | allowance_sign: Int {
   loss_is_less    | -1             | 1
 }
 
-// Returns the finding as an inequality about the baseline's mean and the canary's.
-fn Finding.inequality(self, measure: Measure, tolerance: Tolerance) -> Inequality {
+// Whether both have records, and the finding is right for every two means that they allow.
+fn Finding.always_holds(
+  self,
+  measure: Measure,
+  baseline: Range,
+  canary: Range,
+  tolerance: Tolerance,
+) -> Bool {
+  claim result == ranges_show(self, measure, baseline, canary, tolerance)
+
   rise_sign = if measure.is_more_better { -@loss_sign } else { @loss_sign }
   rise = Integer.from_i128(parts_per_one).mul_int(rise_sign)
-  Inequality {
+  inequality = Inequality {
     first: tolerance.share.to_integer().mul_int(@allowance_sign).sub(rise),
     second: rise,
     constant: tolerance.amount.to_integer().mul_int(@allowance_sign * means.units_per_one),
   }
+
+  inequality.always_holds(baseline, canary)
 }
 
 pub fn of_measure(
@@ -35,17 +47,17 @@ pub fn of_measure(
   canary: Range,
   tolerance: Tolerance,
 ) -> Verdict {
-  if Finding.loss_is_more.inequality(measure, tolerance).always_holds(baseline, canary) {
+  claim (result is :worse) == ranges_show(:loss_is_more, measure, baseline, canary, tolerance)
+  claim (result is :better)
+    == (result is not :worse and ranges_show(:gain_is_more, measure, baseline, canary, tolerance))
+
+  if Finding.loss_is_more.always_holds(measure, baseline, canary, tolerance) {
     :worse
-  } else if Finding.gain_is_more.inequality(measure, tolerance).always_holds(baseline, canary) {
+  } else if Finding.gain_is_more.always_holds(measure, baseline, canary, tolerance) {
     :better
   } else {
     :indistinguishable
   }
-}
-
-fn is_cleared(measure: Measure, baseline: Range, canary: Range, tolerance: Tolerance) -> Bool {
-  Finding.loss_is_less.inequality(measure, tolerance).always_holds(baseline, canary)
 }
 
 // Whether the finding is right if these were the true values.
@@ -109,7 +121,9 @@ pub fn of_metric(
   var overall = Verdict.indistinguishable
   for measure in Measure.all {
     (before, after) = (baseline.totals(metric).range(measure), canary.totals(metric).range(measure))
-    match of_measure(measure, before, after, tolerances.get(metric, measure)) {
+    tolerance = tolerances.get(metric, measure)
+    proof ranges_decide(metric, measure, baseline, canary, tolerance)
+    match of_measure(measure, before, after, tolerance) {
       :worse => return :worse
       :better => overall = :better
       :indistinguishable => {}
@@ -136,6 +150,10 @@ pub proof fn rounding_is_never_blamed(
   spec (before, after) =
     (baseline.totals(metric).range(measure), canary.totals(metric).range(measure))
   claim of_measure(measure, before, after, tolerance) is :indistinguishable
+
+  ranges_decide(metric, measure, baseline, canary, tolerance)
+  prove not Finding.loss_is_more.is_true_of(measure, tolerance, x, y)
+  prove not Finding.gain_is_more.is_true_of(measure, tolerance, x, y)
 }
 
 // Why a measure can't be judged. The report prints these names.
@@ -172,9 +190,11 @@ pub fn doubt(
 ) -> Doubt? {
   claim result == doubt_from_records(metric, measure, baseline, canary, tolerance)
 
+  proof ranges_decide(metric, measure, baseline, canary, tolerance)
+  proof ranges_decide(metric, measure, baseline, canary, Tolerance.zero())
   (before, after) = (baseline.totals(metric).range(measure), canary.totals(metric).range(measure))
   if of_measure(measure, before, after, tolerance) is :worse { return none }
-  if is_cleared(measure, before, after, tolerance) { return none }
+  if Finding.loss_is_less.always_holds(measure, before, after, tolerance) { return none }
   if before.high is none or after.high is none { return :overflow }
   if of_measure(measure, before, after, Tolerance.zero()) is :worse { :rounding } else { none }
 }

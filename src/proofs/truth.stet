@@ -105,3 +105,174 @@ proof fn placed_sum(codes: [Code], room: Int, share: Int, whole: Int, is_fractio
     placed_sum(codes[..codes.size - 1], room, share, whole, is_fraction)
   }
 }
+
+proof fn totals_agree(
+  first: Int,
+  a: Range,
+  second: Int,
+  b: Range,
+  constant: Int,
+  x: Truth,
+  y: Truth,
+) {
+  require is_always_positive(first, a, second, b, constant)
+  require a.count == x.numbers.size, b.count == y.numbers.size
+  require a.allows(x.numbers.sum(), x.scale), b.allows(y.numbers.sum(), y.scale)
+
+  claim is_positive(first, x, second, y, constant)
+
+  spec (a_total, b_total) = (x.numbers.sum() * y.scale, y.numbers.sum() * x.scale)
+  means.true_means_agree(first, a, second, b, constant, a_total, b_total, x.scale * y.scale)
+}
+
+// The end at which `weight` times the total is least. A range with no top goes up by `room`.
+spec fn far_end(range: Range, weight: Int, room: Int) -> Int {
+  if range.end_for(weight) is some(end) { end + 0 } else { range.low + room }
+}
+
+// Returns `scale` times a total that's at that end, or just inside it if the range leaves it out.
+spec fn near_end(range: Range, weight: Int, room: Int, scale: Int) -> Int {
+  inset = if range.has_ends { 0 } else if weight < 0 { -1 } else { 1 }
+  far_end(range, weight, room) * scale + inset
+}
+
+proof fn near_end_is_allowed(range: Range, weight: Int, room: Int, scale: Int) {
+  require room > 0, scale > 1, if range.high is some(high) { high > range.low }
+
+  spec total = near_end(range, weight, room, scale)
+  claim range.allows(total, scale)
+  claim weight * total
+    == weight * far_end(range, weight, room) * scale
+      + if range.reaches_end(weight) { 0 } else { weight.abs() }
+}
+
+// Enough room to outweigh every other term of the inequality.
+spec fn ample_room(first: Int, a: Range, second: Int, b: Range, constant: Int) -> Int {
+  1
+    + (
+      first * far_end(a, first, 0) * b.count
+        + second * far_end(b, second, 0) * a.count
+        + constant * a.count * b.count
+    ).abs()
+}
+
+proof fn far_ends_break_it(first: Int, a: Range, second: Int, b: Range, constant: Int) {
+  require not is_always_positive(first, a, second, b, constant), a.count > 0, b.count > 0
+
+  spec room = ample_room(first, a, second, b, constant)
+  spec least = first * far_end(a, first, room) * b.count
+    + second * far_end(b, second, room) * a.count
+    + constant * a.count * b.count
+  claim least < 0 or (least == 0 and a.reaches_end(first) and b.reaches_end(second))
+
+  room_lowers(a, first, b.count, room)
+  room_lowers(b, second, a.count, room)
+}
+
+proof fn room_lowers(range: Range, weight: Int, count: Int, room: Int) {
+  require count > 0, room > 0
+
+  claim weight * far_end(range, weight, room) * count
+    <= weight * far_end(range, weight, 0) * count
+      - if range.end_for(weight) is none { room } else { 0 }
+}
+
+// Finds true values for which the inequality doesn't hold. They're at the ends that are worst for
+// it, or so little inside them that it makes no difference.
+proof fn exception_is_true(
+  first: Int,
+  a: Range,
+  second: Int,
+  b: Range,
+  constant: Int,
+  a_codes: [Code],
+  b_codes: [Code],
+  is_fraction: Bool,
+) {
+  require a.is_range_of(a_codes, is_fraction), b.is_range_of(b_codes, is_fraction)
+  require not is_always_positive(first, a, second, b, constant), a.count > 0, b.count > 0
+
+  claim any x: Truth, y: Truth {
+    x.rounds_to(a_codes, is_fraction)
+      and y.rounds_to(b_codes, is_fraction)
+      and not is_positive(first, x, second, y, constant)
+  }
+
+  widths_add_up(a_codes, 1, is_fraction)
+  widths_add_up(b_codes, 1, is_fraction)
+  spec room = ample_room(first, a, second, b, constant)
+  spec scale = 2 + first.abs() * b.count + second.abs() * a.count
+  spec (a_total, b_total) = (near_end(a, first, room, scale), near_end(b, second, room, scale))
+  near_ends_break_it(first, a, second, b, constant, scale)
+
+  spec x = spread(a, a_codes, a_total, scale, is_fraction)
+  spec y = spread(b, b_codes, b_total, scale, is_fraction)
+  spread_is_true(a, a_codes, a_total, scale, is_fraction)
+  spread_is_true(b, b_codes, b_total, scale, is_fraction)
+  same_sign(first, x, second, y, constant, a_total, b_total, scale)
+  prove x.rounds_to(a_codes, is_fraction)
+    and y.rounds_to(b_codes, is_fraction)
+    and not is_positive(first, x, second, y, constant)
+}
+
+proof fn near_ends_break_it(
+  first: Int,
+  a: Range,
+  second: Int,
+  b: Range,
+  constant: Int,
+  scale: Int,
+) {
+  require not is_always_positive(first, a, second, b, constant), a.count > 0, b.count > 0
+  require if a.high is some(high) { high > a.low }, if b.high is some(high) { high > b.low }
+  require scale == 2 + first.abs() * b.count + second.abs() * a.count
+
+  spec room = ample_room(first, a, second, b, constant)
+  spec (a_total, b_total) = (near_end(a, first, room, scale), near_end(b, second, room, scale))
+  claim a.allows(a_total, scale) and b.allows(b_total, scale)
+  claim first * a_total * b.count
+      + second * b_total * a.count
+      + constant * a.count * b.count * scale
+    <= 0
+
+  far_ends_break_it(first, a, second, b, constant)
+  near_end_is_allowed(a, first, room, scale)
+  near_end_is_allowed(b, second, room, scale)
+  spec least = first * far_end(a, first, room) * b.count
+    + second * far_end(b, second, room) * a.count
+    + constant * a.count * b.count
+  spec a_inset = if a.reaches_end(first) { 0 } else { first.abs() }
+  spec b_inset = if b.reaches_end(second) { 0 } else { second.abs() }
+  prove first * a_total * b.count
+      + second * b_total * a.count
+      + constant * a.count * b.count * scale
+    == least * scale + a_inset * b.count + b_inset * a.count
+  prove a_inset * b.count + b_inset * a.count < scale
+}
+
+proof fn same_sign(
+  first: Int,
+  x: Truth,
+  second: Int,
+  y: Truth,
+  constant: Int,
+  x_total: Int,
+  y_total: Int,
+  scale: Int,
+) {
+  spec (x_size, y_size) = (x.numbers.size, y.numbers.size)
+  spec sum =
+    first * x_total * y_size + second * y_total * x_size + constant * x_size * y_size * scale
+
+  require scale > 0, x.scale > 0, y.scale > 0, sum <= 0
+  require x.numbers.sum() * scale == x_total * x.scale, y.numbers.sum() * scale == y_total * y.scale
+
+  claim not is_positive(first, x, second, y, constant)
+
+  spec x_term = first * x.numbers.sum() * y.divisor()
+  spec y_term = second * y.numbers.sum() * x.divisor()
+  prove x_term * scale == first * x_total * y_size * x.scale * y.scale
+  prove y_term * scale == second * y_total * x_size * x.scale * y.scale
+  prove (x_term + y_term + constant * x.divisor() * y.divisor()) * scale == sum * x.scale * y.scale
+  prove sum * x.scale * y.scale <= 0
+}

@@ -2,8 +2,10 @@
 import unicode
 import ./group { Group }
 import ./metrics { Measure, Metric }
+import ./record
+import ./rounding
 import ./tally { Tally, Totals }
-import ./tolerances { Tolerances }
+import ./tolerances { Tolerance, Tolerances }
 import ./verdict
 
 // How many records of a metric each group needs.
@@ -49,6 +51,70 @@ pub fn outcome(
     :none_worse
   } else {
     :missing_evidence
+  }
+}
+
+// In a canary that passes, a measure that surely regressed, or that overflowed and so may have,
+// lost less than its allowance for all the true values.
+pub proof fn a_pass_hides_no_regression(
+  metric: Metric,
+  measure: Measure,
+  baseline: Tally,
+  canary: Tally,
+  min_records: MinRecords,
+  tolerances: Tolerances,
+) {
+  require outcome(baseline, canary, min_records, tolerances) is :none_worse
+  require verdict.is_sure(:loss_is_more, metric, measure, baseline, canary, Tolerance.zero())
+    or record.column(baseline.entries, metric, Int(measure)).has(rounding.overflow)
+    or record.column(canary.entries, metric, Int(measure)).has(rounding.overflow)
+
+  claim verdict.is_sure(
+    :loss_is_less,
+    metric,
+    measure,
+    baseline,
+    canary,
+    tolerances.get(metric, measure),
+  )
+}
+
+pub proof fn raising_never_fails_a_pass(
+  baseline: Tally,
+  canary: Tally,
+  min_records: MinRecords,
+  lower: Tolerances,
+  higher: Tolerances,
+) {
+  require outcome(baseline, canary, min_records, lower) is :none_worse
+  require every metric: Metric, measure: Measure {
+    lower.get(metric, measure).is_at_most(higher.get(metric, measure))
+  }
+
+  claim outcome(baseline, canary, min_records, higher) is :none_worse
+
+  prove every metric: Metric, measure: Measure {
+    not verdict.is_sure(
+      :loss_is_more,
+      metric,
+      measure,
+      baseline,
+      canary,
+      higher.get(metric, measure),
+    )
+      and verdict.doubt_from_records(metric, measure, baseline, canary, higher.get(metric, measure))
+        is none
+  } by {
+    prove verdict.of_metric(metric, baseline, canary, lower) is not :worse
+    prove lacks_nothing(metric, baseline, canary, min_records, lower)
+    verdict.raising_is_lenient(
+      metric,
+      measure,
+      baseline,
+      canary,
+      lower.get(metric, measure),
+      higher.get(metric, measure),
+    )
   }
 }
 

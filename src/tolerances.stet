@@ -23,6 +23,10 @@ pub fn Tolerance.zero() -> Tolerance {
   Tolerance { share: Nat.zero(), amount: Nat.zero(), text: "0" }
 }
 
+pub spec fn Tolerance.is_at_most(self, other: Tolerance) -> Bool {
+  @share.value() <= other.share.value() and @amount.value() <= other.amount.value()
+}
+
 // A key with no metric is that of a `*` line.
 pub type Tolerances { lines: Map<(Metric?, Measure), Tolerance>, pub readonly is_from_file: Bool }
 

@@ -199,6 +199,41 @@ pub fn doubt(
   if of_measure(measure, before, after, Tolerance.zero()) is :worse { :rounding } else { none }
 }
 
+// A larger allowance makes no measure worse, and leaves a cleared one cleared.
+pub proof fn raising_is_lenient(
+  metric: Metric,
+  measure: Measure,
+  baseline: Tally,
+  canary: Tally,
+  lower: Tolerance,
+  higher: Tolerance,
+) {
+  require lower.is_at_most(higher)
+
+  claim if is_sure(:loss_is_more, metric, measure, baseline, canary, higher) {
+    is_sure(:loss_is_more, metric, measure, baseline, canary, lower)
+  }
+
+  claim if is_sure(:loss_is_less, metric, measure, baseline, canary, lower) {
+    is_sure(:loss_is_less, metric, measure, baseline, canary, higher)
+  }
+
+  spec before = record.column(baseline.entries, metric, Int(measure))
+  prove every x: Truth, y: Truth {
+    if x.rounds_to(before, measure is :error_rate) and y.scale > 0 {
+      (if Finding.loss_is_more.is_true_of(measure, higher, x, y) {
+        Finding.loss_is_more.is_true_of(measure, lower, x, y)
+      })
+        and if Finding.loss_is_less.is_true_of(measure, lower, x, y) {
+          Finding.loss_is_less.is_true_of(measure, higher, x, y)
+        }
+    }
+  } by {
+    prove x.numbers.sum() >= 0
+    allowance_grows(measure, lower, higher, x, y)
+  }
+}
+
 // Two groups that differ only in their unknown records get the same verdicts against any other.
 pub proof fn unknown_records_change_no_verdict(
   metric: Metric,

@@ -83,3 +83,24 @@ proof fn inequality_says_finding(
   claim truth.is_positive(first, x, second, y, constant_term(finding, tolerance))
     == finding.is_true_of(measure, tolerance, x, y)
 }
+
+proof fn allowance_grows(
+  measure: Measure,
+  lower: Tolerance,
+  higher: Tolerance,
+  x: Truth,
+  y: Truth,
+) {
+  require lower.is_at_most(higher), x.numbers.sum() >= 0, x.scale > 0, y.scale > 0
+
+  claim if Finding.loss_is_more.is_true_of(measure, higher, x, y) {
+    Finding.loss_is_more.is_true_of(measure, lower, x, y)
+  }
+
+  claim if Finding.loss_is_less.is_true_of(measure, lower, x, y) {
+    Finding.loss_is_less.is_true_of(measure, higher, x, y)
+  }
+
+  prove x.divisor() >= 0 and y.divisor() >= 0
+  prove x.numbers.sum() * y.divisor() >= 0 and x.divisor() * y.divisor() >= 0
+}

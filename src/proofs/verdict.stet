@@ -104,3 +104,42 @@ proof fn allowance_grows(
   prove x.divisor() >= 0 and y.divisor() >= 0
   prove x.numbers.sum() * y.divisor() >= 0 and x.divisor() * y.divisor() >= 0
 }
+
+// Whether the highest mean of `to` is less than the lowest of `from`, plus this many parts.
+pub spec fn rises_less_than(from: Range, to: Range, parts: Int) -> Bool {
+  high = to.high else return false
+  to.count > 0
+    and to.low <= high
+    and (high * from.count - from.low * to.count) * parts_per_one
+      < parts * (1 << 25) * from.count * to.count
+}
+
+pub proof fn small_change_is_cleared(
+  finding: Finding,
+  measure: Measure,
+  a: Range,
+  b: Range,
+  tolerance: Tolerance,
+) {
+  spec amount = tolerance.amount.value()
+
+  require tolerance.share.value() == 0, rises_less_than(a, b, amount), rises_less_than(b, a, amount)
+
+  claim ranges_show(finding, measure, a, b, tolerance) == (finding is :loss_is_less)
+
+  spec (weight, constant) = (rise_weight(finding, measure), constant_term(finding, tolerance))
+  prove baseline_weight(finding, measure, tolerance) == -weight
+  constant_decides(weight, a, b, constant, amount)
+}
+
+proof fn constant_decides(weight: Int, a: Range, b: Range, constant: Int, amount: Int) {
+  require rises_less_than(a, b, amount), rises_less_than(b, a, amount), amount >= 0
+  require weight.abs() == parts_per_one, constant.abs() == amount * (1 << 25)
+
+  claim amount > 0 and means.is_always_positive(-weight, a, weight, b, constant) == (constant > 0)
+
+  prove a.low * b.count <= (a.high else 0) * b.count
+    and b.low * a.count <= (b.high else 0) * a.count
+
+  if weight > 0 { prove weight == parts_per_one } else { prove weight == -parts_per_one }
+}

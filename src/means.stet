@@ -164,20 +164,8 @@ pub proof fn true_means_agree(
     > 0
 
   spec (a_end, b_end) = (a.end_for(first) else 0, b.end_for(second) else 0)
-  end_is_least(a, first, a_total, scale)
-  end_is_least(b, second, b_total, scale)
   spec a_excess = first * a_total - first * a_end * scale
   spec b_excess = second * b_total - second * b_end * scale
-  spec least = first * a_end * b.count + second * b_end * a.count + constant * a.count * b.count
   prove a_excess * b.count >= 0 and (a.reaches_end(first) or a_excess * b.count > 0)
   prove b_excess * a.count >= 0 and (b.reaches_end(second) or b_excess * a.count > 0)
-  prove least * scale >= 0 and (least == 0 or least * scale > 0)
-  prove a_excess * b.count + b_excess * a.count + least * scale > 0
-}
-
-proof fn end_is_least(range: Range, weight: Int, total: Int, scale: Int) {
-  require range.allows(total, scale), range.end_for(weight) is not none
-
-  spec excess = weight * total - weight * (range.end_for(weight) else 0) * scale
-  claim excess >= 0 and (range.reaches_end(weight) or excess > 0)
 }

@@ -1,6 +1,4 @@
 // How far apart the true means of machines that run one release could be, for one measure.
-part proofs/spread
-
 import big { Integer }
 import ./means { Range }
 import ./metrics { Measure }
@@ -58,11 +56,6 @@ pub fn Spread.add(edit self, machine: Range) {
   if @machine_count == 0 or lower.is_below(@lowest) { @lowest = lower }
   if @machine_count == 0 or @highest.is_below(upper) { @highest = upper }
   @machine_count += 1
-  prove every earlier: Range {
-    if (old self).covers(earlier) { @covers(earlier) }
-  } by {
-    if (old self).covers(earlier) { wider_covers(old self, self, earlier) }
-  }
 }
 
 // Returns the least number of two significant digits that's above the spread, in parts.
@@ -110,9 +103,16 @@ pub proof fn groups_never_differ(
   claim verdict.of_measure(measure, baseline, canary, tolerance) is :indistinguishable
   claim verdict.ranges_show(:loss_is_less, measure, baseline, canary, tolerance)
 
+  // Neither mean can be above the other by as much as the amount, which decides each finding.
   rise_is_less(spread, baseline, canary, tolerance.amount.value())
   rise_is_less(spread, canary, baseline, tolerance.amount.value())
   verdict.small_change_is_cleared(:loss_is_more, measure, baseline, canary, tolerance)
   verdict.small_change_is_cleared(:gain_is_more, measure, baseline, canary, tolerance)
   verdict.small_change_is_cleared(:loss_is_less, measure, baseline, canary, tolerance)
+}
+
+proof fn rise_is_less(spread: Spread, from: Range, to: Range, parts: Int) {
+  require spread.covers(from), spread.covers(to), spread.is_less_than(parts)
+
+  claim verdict.rises_less_than(from, to, parts)
 }

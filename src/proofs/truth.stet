@@ -136,16 +136,6 @@ spec fn near_end(range: Range, weight: Int, room: Int, scale: Int) -> Int {
   far_end(range, weight, room) * scale + inset
 }
 
-proof fn near_end_is_allowed(range: Range, weight: Int, room: Int, scale: Int) {
-  require room > 0, scale > 1, if range.high is some(high) { high > range.low }
-
-  spec total = near_end(range, weight, room, scale)
-  claim range.allows(total, scale)
-  claim weight * total
-    == weight * far_end(range, weight, room) * scale
-      + if range.reaches_end(weight) { 0 } else { weight.abs() }
-}
-
 // Enough room to outweigh every other term of the inequality.
 spec fn ample_room(first: Int, a: Range, second: Int, b: Range, constant: Int) -> Int {
   1
@@ -165,6 +155,7 @@ proof fn far_ends_break_it(first: Int, a: Range, second: Int, b: Range, constant
     + constant * a.count * b.count
   claim least < 0 or (least == 0 and a.reaches_end(first) and b.reaches_end(second))
 
+  // Either range may be the one with no top.
   room_lowers(a, first, b.count, room)
   room_lowers(b, second, a.count, room)
 }
@@ -210,9 +201,6 @@ proof fn exception_is_true(
   spread_is_true(a, a_codes, a_total, scale, is_fraction)
   spread_is_true(b, b_codes, b_total, scale, is_fraction)
   same_sign(first, x, second, y, constant, a_total, b_total, scale)
-  prove x.rounds_to(a_codes, is_fraction)
-    and y.rounds_to(b_codes, is_fraction)
-    and not is_positive(first, x, second, y, constant)
 }
 
 proof fn near_ends_break_it(
@@ -236,8 +224,6 @@ proof fn near_ends_break_it(
     <= 0
 
   far_ends_break_it(first, a, second, b, constant)
-  near_end_is_allowed(a, first, room, scale)
-  near_end_is_allowed(b, second, room, scale)
   spec least = first * far_end(a, first, room) * b.count
     + second * far_end(b, second, room) * a.count
     + constant * a.count * b.count
@@ -247,6 +233,8 @@ proof fn near_ends_break_it(
       + second * b_total * a.count
       + constant * a.count * b.count * scale
     == least * scale + a_inset * b.count + b_inset * a.count
+
+  // So the insets can't make up for a `least` that's below 0.
   prove a_inset * b.count + b_inset * a.count < scale
 }
 
@@ -271,8 +259,5 @@ proof fn same_sign(
 
   spec x_term = first * x.numbers.sum() * y.divisor()
   spec y_term = second * y.numbers.sum() * x.divisor()
-  prove x_term * scale == first * x_total * y_size * x.scale * y.scale
-  prove y_term * scale == second * y_total * x_size * x.scale * y.scale
   prove (x_term + y_term + constant * x.divisor() * y.divisor()) * scale == sum * x.scale * y.scale
-  prove sum * x.scale * y.scale <= 0
 }

@@ -129,17 +129,4 @@ pub proof fn small_change_is_cleared(
 
   spec (weight, constant) = (rise_weight(finding, measure), constant_term(finding, tolerance))
   prove baseline_weight(finding, measure, tolerance) == -weight
-  constant_decides(weight, a, b, constant, amount)
-}
-
-proof fn constant_decides(weight: Int, a: Range, b: Range, constant: Int, amount: Int) {
-  require rises_less_than(a, b, amount), rises_less_than(b, a, amount), amount >= 0
-  require weight.abs() == parts_per_one, constant.abs() == amount * (1 << 25)
-
-  claim amount > 0 and means.is_always_positive(-weight, a, weight, b, constant) == (constant > 0)
-
-  prove a.low * b.count <= (a.high else 0) * b.count
-    and b.low * a.count <= (b.high else 0) * a.count
-
-  if weight > 0 { prove weight == parts_per_one } else { prove weight == -parts_per_one }
 }

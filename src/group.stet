@@ -17,6 +17,12 @@ BadFile is Shown {
 }
 
 pub fn read_folder(folder: Path) -> Group {
+  claim if succeeds {
+    any read_machines<()>(listed, _, _) returned found {
+      listed == folder and identical(result, found.0)
+    }
+  }
+
   read_machines(folder, (), (edit _, _) => {}).0
 }
 

@@ -1,6 +1,6 @@
 # Compact Canary Snapshots
 
-`canary` packs per-second metric summaries into 10-byte records of 16-bit floats. It compares a canary's records with the baseline's, and calls each metric better, worse or indistinguishable. A difference only counts if rounding can't explain it.
+`canary` packs per-second metric summaries into 10-byte records of 16-bit floats. It compares a canary's records with the baseline's, and calls each metric better, worse or indistinguishable. A difference only counts if rounding can't explain it, and it's beyond any tolerance that you give.
 
     stet build -o out/canary
 
@@ -24,23 +24,59 @@ That prints:
     cache: indistinguishable (no records)
     records skipped for an unknown metric id: 0 baseline, 0 canary
 
-The median's stored mean rose by 1, but the true mean may have fallen, so that doesn't count. This is not a test of significance: noise that's larger than the rounding counts as a difference.
+The median's stored mean rose by 1, but the true mean may have fallen, so that doesn't count. This is not a test of significance: noise that's larger than the rounding counts as a difference, unless you give tolerances.
+
+## Telling noise from a regression
+Have `suggest` measure how much machines differ when they run one release, and give its answer to `compare`:
+
+    mkdir -p tmp/fleet tmp/next
+    for ms in 20 20.5 21 21.5 22; do echo "api $ms 80 0.001 1200" | out/canary pack > tmp/fleet/$ms.snap; done
+    echo 'api 22.5 80 0.001 1200' | out/canary pack > tmp/next/web.snap
+    out/canary suggest tmp/fleet > tmp/tolerances.txt
+    out/canary compare --tolerances tmp/tolerances.txt tmp/fleet tmp/next
+
+The file then has `api median 2.1` and three more lines. The canary's median is 1.5 ms slower, and it passes:
+
+    api: indistinguishable (records: 5 baseline, 1 canary)
+      mean of               baseline     canary               true change   tolerance  verdict
+      median latency (ms)         21       22.5        +1.4844 to +1.5156         2.1  indistinguishable
+      tail latency (ms)           80         80        -0.0625 to +0.0625       0.063  indistinguishable
+      error rate           0.0010004  0.0010004  -9.5367e-7 to +9.5367e-7  0.00000096  indistinguishable
+      throughput (req/s)        1200       1200                  -1 to +1         1.1  indistinguishable
+
+Read a suggestion before you rely on it, and know the limits:
+- **Few machines give false alarms.** A suggestion covers only the machines that it saw. With five, another healthy machine can easily lie further out, and fail.
+- **One odd machine widens a suggestion.** The two most extreme machines set it, so one that's sick lets real regressions through. Take its file out, or edit the line.
+- **A mean can hide one bad machine.** `compare` judges each group's mean, so one canary in ten that's 10 ms slower counts as 1 ms.
 
 ## Commands
 `canary pack [FILE]` reads lines from the file or standard input, and writes their records to standard output as they arrive. A line has a metric's name, the median and tail latency in ms, the error rate from 0 to 1, and the requests per second. It must end with a newline, so that a line that was cut short is never stored. The metrics are pages, api, login, search, database and cache, with the ids 1 to 6.
 
-`canary compare [--min-records N] BASELINE CANARY` reads the `.snap` files directly in the two folders, and compares each measure's mean. A file counts once in its folder, however many links lead to it. A metric is worse if any of its measures is, and otherwise better if any is. A day of records from 100 machines (52 million) takes about 0.2 s on four cores, once the files are cached.
+`canary compare [--min-records N] [--tolerances FILE] BASELINE CANARY` reads the `.snap` files directly in the two folders, and compares each measure's mean. A file counts once in its folder, however many links lead to it. A metric is worse if any of its measures is, and otherwise better if any is. A day of records from 100 machines (52 million) takes about 0.2 s on four cores, once the files are cached.
 
 Records have no time, so `compare` can't know how many to expect, and by default one record in each group is enough. To catch a canary that died, give `--min-records N`, a whole number from 1 up. If a metric has records in both groups, but fewer than N in either, a line under its table says `too few records: each group needs N`, and the canary doesn't pass. N counts all of a group's machines together, so it can't show that one of them died, or that the groups cover the same period.
 
-A value from 65,520 up is stored as infinity, and could have been any size. If that leaves a measure indistinguishable, a line under the table says so, as in `overflow: can't judge tail latency (ms)`, and the canary doesn't pass.
+`--tolerances FILE` says how much change you accept, and adds a column to the tables:
+
+    # A line has a metric or *, a measure, and a percentage, an amount or both.
+    * tail 10%
+    api median 1.5
+    api errors 25% + 0.0001
+
+The measures are median, tail, errors and throughput, and an amount is in the measure's unit. A number has up to 20 digits, with at most one point between them, and is taken exactly. A metric's own line replaces the `*` line, and with neither the tolerance is 0. A bad line, or a second with the same first two words, is an error that gives the line's number.
+
+A measure's *allowance* is the amount plus that percentage of the baseline's true mean. Its *loss* is how far the true mean rose, or for throughput fell, and its *gain* is the opposite. Judging by all the true values that round to the records, it's worse if the loss is always more than the allowance, better if the gain always is, and *cleared* if the loss is always less. One that's neither worse nor cleared may get a line under the table, and then the canary doesn't pass:
+- `overflow: can't judge tail latency (ms)`, if either group stored an infinity for it. A value from 65,520 up is stored so, and could have been any size.
+- Failing that, `rounding: can't judge tail latency (ms)`, if it would be worse with no tolerance.
+
+`canary suggest FOLDER` reads a folder as `compare` does, takes each file for one machine, and prints a file of tolerances. For each measure of each metric that has records, it takes the machines that have such records and stored no infinity for it. The amount is the least number of two significant digits that's above their *spread*, from the lowest bound on a machine's true mean to the highest. With fewer than five such machines, it prints a comment such as `# api median: too few machines`, which leaves that tolerance at 0.
 
 | Exit code | Meaning |
 |-|-|
-| 0 | Packed, or the canary passes |
+| 0 | Packed, the canary passes, or every tolerance was suggested |
 | 1 | A metric is worse |
 | 2 | A wrong command line, bad input, or a failure to read or write |
-| 3 | No metric is worse, but the evidence is missing: a metric has records in only one group or a line under its table, or none has any records |
+| 3 | No metric is worse, but the evidence is missing: a metric has records in only one group or a line under its table, or none has any records. From `suggest`: a measure has too few machines, or there are no records |
 
 ## The format
 A file starts with the 10 bytes `CANARY v1\n`, which may come again between records, so files can be joined or appended to. A header in the middle of a record shows that the record was cut short, and is an error. A record is five little-endian 16-bit fields: the metric's id, and then its four measures, in the order above, as IEEE 754 half floats. There's no checksum.
@@ -52,16 +88,20 @@ The claims judge the program by src/binary16.stet, which defines 16-bit floats a
 - **Records.** The record of such a line reads back as it was written. One with an unknown id is always recognized as unknown, and one with a known id is refused exactly when it has a NaN, a minus sign or an error rate above 1. No 10 bytes crash the decoder.
 - **Files.** A file that can be read is refused exactly when it doesn't start with the header, ends inside an entry (a record or a header), has a header in the middle of an entry, has another version's header or has a refused record. Otherwise each of its records is added once. This assumes that the file doesn't change while it's read. If a file is refused, there's no report.
 - **Bounds.** A group's bounds on a measure allow every total that its records' true values could have had, and no other. A true value is never negative, and a true error rate is never above 1.
-- **Verdicts.** A metric is worse exactly when both groups have records of it, and some measure's mean is worse for all the true values that round to those records. It's better exactly when it isn't worse, and some measure's mean is better for all of them.
+- **Verdicts.** A metric is worse exactly when both groups have records of it, and some measure's loss is more than its allowance for all the true values that round to those records. It's better exactly when it isn't worse, and some measure's gain is more than its allowance for all of them. Whatever the tolerance, a measure is indistinguishable if the two true means could be equal.
 - **Unknown ids.** A group's count of skipped records is the number that have an unknown id, and those change no verdict. The report has the line that's made from the two counts.
-- **The outcome.** It's "worse" exactly when some metric is. Otherwise it's a pass exactly when some metric has records, both groups have at least N records of each metric that either reports, and no overflow could be hiding a regression: wherever either group stored an infinity, the canary did better on that measure for all the true values.
+- **The outcome.** It's "worse" exactly when some metric is. Otherwise it's a pass exactly when some metric has records, both groups have at least N records of each metric that either reports, and each measure is cleared if it would be worse with no tolerance, or either group stored an infinity for it.
+- **Raising tolerances.** A canary that passed still passes if no measure's percentage or amount is lower than before.
+- **Suggestions.** The bounds on a machine's mean lie within a spread once it's added, and stay there, and so do those of such machines put together. With that spread's amount as the tolerance, any two such groups are indistinguishable on that measure, and it's cleared. Adding the right machines, and printing the amount, is only tested.
 
 Apart from the decoder's, these are about runs that finish. They don't rule out a crash.
 
 ## What's only tested
 - Reading lines, accepting the valid ones, refusing the others and writing the records. Drawn input is cut at every byte. The decimals at and beside every tie are tried, and the built program is compared with Python's half floats.
 - Finding a folder's files, and putting their records together. Adding one file's totals to another's is proved, but not that the loop over the files does so once for each, whatever its names. That's tried with drawn links.
-- The report: its words, its counts, that it shows each metric once with its own verdict, and the means and ranges in its tables. Along with the exit code, all that is compared with a plain version in exact fractions, on drawn records. The built program's verdicts are compared with Python's too.
+- Reading a file of tolerances, and choosing each measure's line. The proofs start from the percentage and the amount that were chosen. The built program is compared with Python's exact fractions, on amounts at the very edge of a change.
+- `suggest` as a whole: which machines count, that an amount is the least one, its text, and the exit code. Drawn machines are checked against Python, and then split into two groups in every way and compared.
+- The report: its words, its counts, that it shows each metric once with its own verdict, and the means and ranges in its tables. Along with the exit code, all that is compared with a plain version in exact fractions, on drawn records and tolerances. The built program's verdicts are compared with Python's too.
 - The command line, including the reading of N, the error messages and the offsets in them.
 
 Counts and totals are checked for overflow at run time, which would take 2^63 records.

@@ -90,7 +90,7 @@ The claims judge the program by src/binary16.stet, which defines 16-bit floats a
 - **Bounds.** A group's bounds on a measure allow every total that its records' true values could have had, and no other. A true value is never negative, and a true error rate is never above 1.
 - **Verdicts.** A metric is worse exactly when both groups have records of it, and some measure's loss is more than its allowance for all the true values that round to those records. It's better exactly when it isn't worse, and some measure's gain is more than its allowance for all of them. Whatever the tolerance, a measure is indistinguishable if the two true means could be equal.
 - **Unknown ids.** A group's count of skipped records is the number that have an unknown id, and those change no verdict. The report has the line that's made from the two counts.
-- **The outcome.** It's "worse" exactly when some metric is. Otherwise it's a pass exactly when some metric has records, both groups have at least N records of each metric that either reports, and each measure is cleared if it would be worse with no tolerance, or either group stored an infinity for it.
+- **The outcome.** It's "worse" exactly when some metric is. Otherwise it's a pass exactly when some metric has records, both groups have at least N records of each metric that either reports, and no regression could be getting through: any measure that would be worse with no tolerance is cleared, and so is any for which either group stored an infinity.
 - **Raising tolerances.** A canary that passed still passes if no measure's percentage or amount is lower than before.
 - **Suggestions.** The bounds on a machine's mean lie within a spread once it's added, and stay there, and so do those of such machines put together. With that spread's amount as the tolerance, any two such groups are indistinguishable on that measure, and it's cleared. Adding the right machines, and printing the amount, is only tested.
 

@@ -4,6 +4,7 @@ import io
 import system
 import ./record
 import ./tally { Tally }
+import ./warm_up { WarmUp }
 
 pub const extension = ".snap"
 
@@ -103,7 +104,7 @@ fn read_file(path: Path) -> FileTally {
   // The id comes from the open file, since a link can be pointed elsewhere at any moment.
   file = io.open(path)
   stat = file.stat()
-  var input = file.reader(), total = Tally.new()
+  var input = file.reader(), total = Tally.new(), warm_up = WarmUp.new(0)
   _ = input.fill(record.size)
   if not input.buffered().starts_with(record.header) {
     fail BadFile { name: input.name, offset: 0, problem: "expected the header CANARY v1" }
@@ -151,7 +152,7 @@ fn read_file(path: Path) -> FileTally {
       record.entries_split(contents, from, to)
     }
 
-    total.add_entries(input.buffered()[..size]) catch e {
+    total.add_entries(input.buffered()[..size], edit warm_up) catch e {
       fail BadFile {
         name: input.name,
         offset: input.position() + e.offset,

@@ -36,6 +36,17 @@ pub fn column(rows: [Row], id: Int, index: Int) -> List<Int> {
   rows.filter(row => row.id == id).map(row => row.bits[index])
 }
 
+// Returns the rows of one file that remain without the first `warm_up` of each metric.
+pub fn remaining(rows: [Row], warm_up: Int) -> List<Row> {
+  var kept = List<Row>()
+  for at, row in rows {
+    is_early = rows[..at].count(earlier => earlier.id == row.id) < warm_up
+    if not (1 <= row.id <= 6 and is_early) { kept.push(row) }
+  }
+
+  kept
+}
+
 pub fn encode(rows: [Row]) -> List<u8> {
   var bytes = List<u8>()
   for row in rows {

@@ -7,6 +7,7 @@ import ./metrics { Measure, Metric }
 import ./record { Entry }
 import ./rounding { Code }
 import ./summary { Summary }
+import ./warm_up { WarmUp }
 
 // One metric's records. `ranges` has one for each Measure.
 pub data Totals { stored: Summary = Summary {}, ranges: [Range; 4] = [Range {}; 4] }
@@ -81,8 +82,9 @@ pub table Damage    | message: Str {
 // `offset` is where the entry starts, in the bytes that were given.
 pub data Damaged { damage: Damage, offset: Int }
 
-// Adds a series of whole entries. After a failure, the tally holds only some of them.
-pub fn Tally.add_entries(edit self, bytes: [u8]) fails Damaged {
+// Adds a series of whole entries, apart from the records that `warm_up` leaves out. Those are still
+// checked for damage. After a failure, the tally holds only some of the entries.
+pub fn Tally.add_entries(edit self, bytes: [u8], edit warm_up: WarmUp) fails Damaged {
   require bytes.size % record.size == 0
 
   claim fails == record.entries(bytes).any(entry => entry.is_damaged())
@@ -94,7 +96,9 @@ pub fn Tally.add_entries(edit self, bytes: [u8]) fails Damaged {
 
     batch = bytes[start..min(start + batch_bytes, bytes.size)]
     proof record.entries_split(bytes, start, start + batch.size)
-    @add(tally_batch(batch) catch e { fail Damaged { ..e, offset: start + e.offset } })
+    @add(tally_batch(batch, edit warm_up) catch e {
+      fail Damaged { ..e, offset: start + e.offset }
+    })
   }
 }
 
@@ -102,14 +106,14 @@ pub fn Tally.add_entries(edit self, bytes: [u8]) fails Damaged {
 // most 2^53, which both an Int and an F64 hold exactly.
 const batch_bytes = (1 << 12) * record.size
 
-fn tally_batch(bytes: [u8]) -> Tally fails Damaged {
+fn tally_batch(bytes: [u8], edit warm_up: WarmUp) -> Tally fails Damaged {
   require bytes.size <= batch_bytes, bytes.size % record.size == 0
 
   claim fails == record.entries(bytes).any(entry => entry.is_damaged())
   claim if succeeds { result.entries == record.entries(bytes) }
 
   var sums = [Sums {}; metric_count]
-  unknown_count = add_records(bytes, edit sums)
+  unknown_count = add_records(bytes, edit sums, edit warm_up)
   var by_metric = [Totals {}; metric_count]
   for i in 0..metric_count { by_metric[i] = sums[i].totals() }
 
@@ -124,7 +128,8 @@ fn tally_batch(bytes: [u8]) -> Tally fails Damaged {
 
 // Returns how many records had an unknown id. This is the hot loop. It's a function of its own
 // because, with `sums` as a local, it copied parts of them for every record.
-simd fn add_records(bytes: [u8], edit sums: [Sums; metric_count]) -> Int fails Damaged {
+simd fn add_records(bytes: [u8], edit sums: [Sums; metric_count], edit warm_up: WarmUp) -> Int
+    fails Damaged {
   proved require bytes.size <= batch_bytes, bytes.size % record.size == 0, are_sums_of(sums, [])
 
   claim fails == record.entries(bytes).any(entry => entry.is_damaged())
@@ -143,7 +148,9 @@ simd fn add_records(bytes: [u8], edit sums: [Sums; metric_count]) -> Int fails D
     proof record.entries_split(bytes, offset, offset + record.size)
     spec before = sums
     match record.decode(bytes[offset..offset + record.size]) {
-      :known(found) => sums[Int(found.metric)].add(found.codes)
+      :known(found) => if not warm_up.leaves_out(found.metric) {
+        sums[Int(found.metric)].add(found.codes)
+      }
       :unknown_metric => unknown_count += 1
       :header => {}
       :other_header => fail Damaged { damage: :other_header, offset }

@@ -1,9 +1,9 @@
 import random
 import ./model { Bits, Row }
 
-fn tally_of(bytes: [u8]) -> Tally {
-  var tally = Tally.new()
-  tally.add_entries(bytes)
+fn tally_of(bytes: [u8], warm_up_length: Size = 0) -> Tally {
+  var tally = Tally.new(), warm_up = WarmUp.new(warm_up_length)
+  tally.add_entries(bytes, edit warm_up)
   tally
 }
 
@@ -16,12 +16,15 @@ fn check_range(range: Range, column: [Int], index: Int) {
   }
 }
 
-fn check_against_model(rows: [Row]) {
-  tally = tally_of(model.encode(rows))
+fn check_against_model(rows: [Row], warm_up_length: Size = 0) {
+  var tally = Tally.new(), warm_up = WarmUp.new(warm_up_length)
+  tally.add_entries(model.encode(rows), edit warm_up)
+  kept = model.remaining(rows, warm_up_length)
+  expect warm_up.left_out_count == rows.size - kept.size
   expect tally.unknown_count == rows.count(row => row.id < 1 or row.id > 6)
   for metric in Metric.all {
     for i, range in tally.totals(metric).ranges {
-      check_range(range, model.column(rows, metric.id, i), i)
+      check_range(range, model.column(kept, metric.id, i), i)
     }
   }
 }
@@ -31,6 +34,15 @@ type FractionBits = Int where 0 <= it <= 0x3c00
 
 test "a tally matches the model" (records: List<(Id, Bits, Bits, FractionBits, Bits)>) {
   check_against_model(records.map(((id, a, b, c, d)) => Row { id, bits: [a, b, c, d] }))
+}
+
+test "a tally leaves out what the model does" (records: List<(Id, Bits)>, length: u8) {
+  check_against_model(records.map(((id, bits)) => Row { id, bits: [bits, 1, 2, 3] }), length % 5)
+}
+
+test "a warm-up can end on either side of a batch's end" {
+  rows = List.filled_by(8200, i => Row { id: 1, bits: [i, 0, 0, 0] })
+  check_against_model(rows, each(4095, 4096, 4097, 8199, 8200, 8201))
 }
 
 test "every 16-bit value has the model's range" {
@@ -84,4 +96,9 @@ test "damage is reported where it is" {
   }
 
   expect tally_of("CANARY v2\n") fails Damaged { damage: :other_header, offset: 0 }
+}
+
+test "a record that's left out is still checked for damage" {
+  rows = [Row { id: 1, bits: [1, 1, 1, 1] }, Row { id: 1, bits: [1, 0x7e00, 1, 1] }]
+  expect tally_of(model.encode(rows), 2) fails Damaged { damage: :impossible_number, offset: 10 }
 }

@@ -1,13 +1,14 @@
 import ./record { Record }
 import ./rounding { Code }
+import ./warm_up { WarmUp }
 
 // Packs true values, a second at a time, and adds them up.
 fn totals(seconds: [[F64; 4]]) -> Tally {
-  var sum = tally.Tally.new()
+  var sum = tally.Tally.new(), warm_up = WarmUp.new(0)
   for values in seconds {
     var codes: [Code; 4] = [0; 4]
     for i in 0..4 { codes[i] = rounding.round(values[i]) }
-    sum.add_entries(Record { metric: :api, codes }.encode())
+    sum.add_entries(Record { metric: :api, codes }.encode(), edit warm_up)
   }
 
   sum

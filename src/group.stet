@@ -8,8 +8,9 @@ import ./warm_up { WarmUp }
 
 pub const extension = ".snap"
 
-// `ignored_count` is how many of the folder's entries aren't named as record files.
-pub data Group { tally: Tally, ignored_count: Int }
+// `ignored_count` is how many of the folder's entries aren't named as record files, and
+// `left_out_count` is how many records aren't in the tally because they came from a warm-up.
+pub data Group { tally: Tally, ignored_count: Int, left_out_count: Int }
 
 pub type BadFile { name: Text, offset: Int, problem: Text }
 
@@ -17,19 +18,21 @@ BadFile is Shown {
   fn text(self) -> Text { "{@name}: byte {@offset}: {@problem}" }
 }
 
-pub fn read_folder(folder: Path) -> Group {
+// Leaves out the first `warm_up_length` records of each metric in each file.
+pub fn read_folder(folder: Path, warm_up_length: Size) -> Group {
   claim if succeeds {
-    any read_machines<()>(listed, _, _) returned found {
-      listed == folder and identical(result, found.0)
+    any read_machines<()>(listed, length, _, _) returned found {
+      listed == folder and length == warm_up_length and identical(result, found.0)
     }
   }
 
-  read_machines(folder, (), (edit _, _) => {}).0
+  read_machines(folder, warm_up_length, (), (edit _, _) => {}).0
 }
 
 // Also adds each file's own records to `initial`, once however many names the file has.
 pub fn read_machines<S: Owned>(
   folder: Path,
+  warm_up_length: Size,
   take initial: S,
   add: concurrent fn(edit S, Tally),
 ) -> (Group, S) {
@@ -49,26 +52,28 @@ pub fn read_machines<S: Owned>(
     files,
     :in_order,
     (DistinctFiles {}, initial),
-    name => read_file("{folder}/{name}"),
+    name => read_file("{folder}/{name}", warm_up_length),
     (edit sum, file) => if sum.0.add(file) { add(edit sum.1, file.tally) },
   )
 
-  (Group { tally: total.tally, ignored_count: names.size - files.size }, machines)
+  ignored_count = names.size - files.size
+  (Group { tally: total.tally, ignored_count, left_out_count: total.left_out_count }, machines)
 }
 
 // This is the same under all of a file's names, and differs for a copy.
 type FileId { device: Int, inode: Int }
 
-type FileTally { id: FileId, tally: Tally }
+type FileTally { id: FileId, tally: Tally, left_out_count: Int }
 
 // The records of some files, each of which counts once, however often it's added.
-type DistinctFiles { ids: Set<FileId> = Set(), tally: Tally = Tally.new() }
+type DistinctFiles { ids: Set<FileId> = Set(), tally: Tally = Tally.new(), left_out_count: Int = 0 }
 
 // Returns whether the file is new.
 fn DistinctFiles.add(edit self, file: FileTally) -> Bool {
-  is_new = @ids.add(file.id)
-  if is_new { @tally.add(file.tally) }
-  is_new
+  if not @ids.add(file.id) { return false }
+  @tally.add(file.tally)
+  @left_out_count += file.left_out_count
+  true
 }
 
 spec fn is_intact(contents: [u8]) -> Bool {
@@ -88,7 +93,7 @@ pub proof fn appending_hides_no_cut(cut: [u8], appended: [u8]) {
   prove record.is_cut_at(cut + appended, cut.size)
 }
 
-fn read_file(path: Path) -> FileTally {
+fn read_file(path: Path, warm_up_length: Size) -> FileTally {
   // Unless it can't be read, a file is refused exactly when it's damaged, and otherwise each of its
   // entries is added once. That's if nothing changes the file meanwhile.
   claim never uses files except [files.read]
@@ -104,7 +109,7 @@ fn read_file(path: Path) -> FileTally {
   // The id comes from the open file, since a link can be pointed elsewhere at any moment.
   file = io.open(path)
   stat = file.stat()
-  var input = file.reader(), total = Tally.new(), warm_up = WarmUp.new(0)
+  var input = file.reader(), total = Tally.new(), warm_up = WarmUp.new(warm_up_length)
   _ = input.fill(record.size)
   if not input.buffered().starts_with(record.header) {
     fail BadFile { name: input.name, offset: 0, problem: "expected the header CANARY v1" }
@@ -168,5 +173,6 @@ fn read_file(path: Path) -> FileTally {
     fail BadFile { name: input.name, offset: input.position(), problem: "an incomplete record" }
   }
 
-  FileTally { id: FileId { device: stat.device, inode: stat.inode }, tally: total }
+  id = FileId { device: stat.device, inode: stat.inode }
+  FileTally { id, tally: total, left_out_count: warm_up.left_out_count }
 }

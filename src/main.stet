@@ -24,13 +24,30 @@ data Pack { file: cli.File? }
 data Compare {
   min_records: report.MinRecords = 1,  // how many records of a metric each group needs to pass
   tolerances: cli.File?,  // how much change to accept, in lines such as `api tail 10% + 1.5`
+  warm_up: RecordCount?,  // how many records of each metric to leave out at the start of each file
+}
+
+// Any whole number from 0 up. One that's too large for a Size is more than any file has, and so is
+// the largest Size, which stands in for it.
+type RecordCount { value: Size }
+
+RecordCount is Shown {
+  fn text(self) -> Text { "{@value}" }
+}
+
+RecordCount is FromText {
+  misfit = "has to be a whole number from 0 up"
+
+  fn read(text: Str) -> RecordCount? {
+    RecordCount { value: try text.trim_prefix("+").parse_size_clamped() }
+  }
 }
 
 Options is cli.Cli { command as "COMMAND" }
 Pack is cli.Cli { file as "FILE" }
 
 Compare is cli.Cli {
-  min_records as "--min-records N", tolerances as "--tolerances FILE"
+  min_records as "--min-records N", tolerances as "--tolerances FILE", warm_up as "--warm-up N"
 }
 
 const exit_trouble = 2
@@ -82,22 +99,30 @@ fn compare(
   canary_folder: Path,
   min_records: report.MinRecords,
   tolerances: Tolerances,
+  warm_up_length: Size?,
 ) -> u8 {
   // There's no report and no verdict unless both folders were read without an error.
   claim never uses Stdout except [io.write_stdout]
   claim before io.write_stdout(output) {
-    any group.read_folder(first) returned baseline {
-      any group.read_folder(second) returned canary {
+    any group.read_folder(first, _) returned baseline {
+      any group.read_folder(second, _) returned canary {
         first == baseline_folder
           and second == canary_folder
-          and output == report.text(baseline, canary, min_records, tolerances).bytes
+          and output
+            == report.text(
+              baseline,
+              canary,
+              min_records,
+              tolerances,
+              warm_up_length is not none,
+            ).bytes
       }
     }
   }
 
   claim if succeeds {
-    any group.read_folder(first) returned baseline {
-      any group.read_folder(second) returned canary {
+    any group.read_folder(first, _) returned baseline {
+      any group.read_folder(second, _) returned canary {
         first == baseline_folder
           and second == canary_folder
           and result
@@ -106,9 +131,11 @@ fn compare(
     }
   }
 
-  baseline = group.read_folder(baseline_folder)
-  canary = group.read_folder(canary_folder)
-  io.write_stdout(report.text(baseline, canary, min_records, tolerances))
+  baseline = group.read_folder(baseline_folder, warm_up_length else 0)
+  canary = group.read_folder(canary_folder, warm_up_length else 0)
+  io.write_stdout(
+    report.text(baseline, canary, min_records, tolerances, warm_up_length is not none)
+  )
   report.outcome(baseline.tally, canary.tally, min_records, tolerances).exit_code
 }
 
@@ -118,7 +145,7 @@ fn suggest(folder: Path) -> u8 {
   claim before io.write_stdout(_) { group.read_machines returned _ }
 
   (machines, spreads) =
-    group.read_machines(folder, Spreads.new(), (edit sum, machine) => sum.add(machine))
+    group.read_machines(folder, 0, Spreads.new(), (edit sum, machine) => sum.add(machine))
   found = spreads.suggestion(machines.tally)
   io.write_stdout(found.text)
 
@@ -141,7 +168,7 @@ fn run(command: Command) -> u8 {
         Tolerances.new()
       }
 
-      compare(baseline.path(), canary.path(), options.min_records, accepted)
+      compare(baseline.path(), canary.path(), options.min_records, accepted, options.warm_up?.value)
     }
     :suggest(folder) => suggest(folder.path())
   }

@@ -443,10 +443,15 @@ test "a link to a file beside it doesn't make the same data better" with scenari
   })
 }
 
-// Deals the records out among three files, and puts the ignored ones beside them.
+// Deals the records out among three files.
+fn files_of(folder: Folder) -> List<List<Row>> {
+  size = folder.rows.size
+  List.filled_by(3, part => copy folder.rows[size * part / 3..size * (part + 1) / 3])
+}
+
+// Writes those files, and puts the ignored ones beside them.
 fn write_folder(name: Str, folder: Folder) {
-  for part in 0..3 {
-    rows = folder.rows[folder.rows.size * part / 3..folder.rows.size * (part + 1) / 3]
+  for part, rows in files_of(folder) {
     write_file("{name}/{part}.snap", concat([model.header, model.encode(rows)]))
   }
 
@@ -461,12 +466,20 @@ fn check_report(baseline: Folder, canary: Folder, min_records: Int? = none) {
   })
 }
 
+// Takes the warm-up out of each of the folder's files.
+fn without_warm_up(folder: Folder, warm_up: Int?) -> Folder {
+  length = warm_up else return folder
+  rows = files_of(folder).flat_map(file => model.remaining(file, length))
+  Folder { ..folder, rows, left_out_count: folder.rows.size - rows.size }
+}
+
 // Compares the folders as they are on the disk, which should come to these records.
 fn expect_report(
   baseline: Folder,
   canary: Folder,
   min_records: Int? = none,
   limits: List<Limit>? = none,
+  warm_up: Int? = none,
 ) {
   var options = if min_records is some(count) { "--min-records {count}" } else { "" }
   if limits is some(all) {
@@ -474,8 +487,11 @@ fn expect_report(
     options.add(" --tolerances limits.txt")
   }
 
+  if warm_up is some(length) { options.add(" --warm-up {length}") }
+
   result = run_command("compare {options} old new")
-  expected = model_report.report(baseline, canary, min_records else 1, limits)
+  (before, after) = (without_warm_up(baseline, warm_up), without_warm_up(canary, warm_up))
+  expected = model_report.report(before, after, min_records else 1, limits)
   expect result.stdout.lines().map(line => line.words().list().join(" ")) == expected.lines
   expect result.exit_code == expected.exit_code and result.stderr == ""
 }
@@ -905,5 +921,72 @@ test "suggest prints nothing if there are no records, or a file is damaged" with
     write_file("old/cut.snap", packed("api 2 8 0 32")[..19])
     expect run_command("suggest old") == refusal("old/cut.snap", "byte 10: an incomplete record")
     expect run_command("suggest gone") == refusal("\"gone\"", "no such file or folder")
+  })
+}
+
+test "the whole report matches the model's, with a drawn warm-up and links" (seed: u64)
+    with scenarios {
+  var rng = random.new(seed)
+  ids = [1, 1, 2, 2, 2, 6, 6, 7].filter(_ => rng.below(4) > 0)
+  centers = List.filled_by(4, _ => draw_bits(edit rng))
+  (baseline, canary) = (draw_folder(edit rng, ids, centers), draw_folder(edit rng, ids, centers))
+  limits: List<Limit>? = if rng.below(2) == 0 { none } else { draw_limits(edit rng, centers) }
+  with_tool(() => {
+    write_folder("old", baseline)
+    write_folder("new", canary)
+    add_links(edit rng, "old")
+    add_links(edit rng, "new")
+    for warm_up in 0..4 {
+      expect_report(baseline, canary, 1 + rng.below(3), limits, warm_up)
+    }
+  })
+}
+
+// Records of a machine that's warm, and of one that isn't yet.
+const warm_api = "api 20 80 0 1024\n"
+const cold_api = "api 80 256 0.125 512\n"
+
+test "a warm-up goes on past a read's end, and its count has commas" with scenarios {
+  with_tool(() => {
+    write_file("old/a.snap", packed(warm_api.repeat(1301)))
+    write_file("old/b.snap", packed(cold_api.repeat(1299)))
+    write_file("new/c.snap", packed(cold_api.repeat(1300) + warm_api))
+    result = run_command("compare old new --warm-up 1300")
+    expect result.exit_code == 0
+    expect headings(result.stdout)[1] == "api: indistinguishable (records: 1 baseline, 1 canary)"
+    expect result.stdout.ends_with("\nrecords left out for warm-up: 2,599 baseline, 1,300 canary\n")
+  })
+}
+
+test "damage is refused at the same byte, whether or not it's in a warm-up" with scenarios {
+  good = packed(warm_api.repeat(2))
+  not_a_number = model.encode([Row { id: 2, bits: [0x7e00, 0, 0, 0] }])
+  with_tool(() => {
+    write_file("old/a.snap", good)
+    for (bytes, message) in [
+      (good + not_a_number, "byte 30: a number that can't be a measurement"),
+      (good[..29] + good, "byte 20: an incomplete record"),
+    ] {
+      write_file("new/a.snap", bytes)
+      for length in 0..5 {
+        expect run_command("compare --warm-up {length} old new") == refusal("new/a.snap", message)
+      }
+    }
+  })
+}
+
+test "a warm-up is a whole number from 0 up, however large" with scenarios {
+  with_tool(() => {
+    expect compare_files(packed(warm_api), packed(warm_api)).exit_code == 0
+    for word in ["-1", "1.5", "1e3", "1,000", "0x10", "60s", "+", "''", ""] {
+      result = run_command("compare old new --warm-up {word}")
+      expect result.exit_code == 2 and result.stdout == "" and result.stderr.contains("--warm-up")
+    }
+
+    for word in ["1", "+1", "007", "9223372036854775808", "9".repeat(40)] {
+      result = run_command("compare old new --warm-up {word}")
+      expect result.exit_code == 3 and result.stdout.count("(no records)") == 6
+      expect result.stdout.ends_with("left out for warm-up: 1 baseline, 1 canary\n")
+    }
   })
 }

@@ -5,8 +5,9 @@ const metrics = ["pages", "api", "login", "search", "database", "cache"]
 const measures = ["median latency (ms)", "tail latency (ms)", "error rate", "throughput (req/s)"]
 const measure_words = ["median", "tail", "errors", "throughput"]
 
-// All of a folder's records, and how many other files it has.
-pub data Folder { rows: List<Row>, ignored_count: Int = 0 }
+// All of a folder's records that count, and how many other files it has. With a warm-up, it also
+// has the number of records that were left out.
+pub data Folder { rows: List<Row>, ignored_count: Int = 0, left_out_count: Int? = none }
 
 // The lines have one space between words, as they would without the table's padding.
 pub data Report { lines: List<Text>, exit_code: Int }
@@ -95,6 +96,10 @@ pub fn report(
   if baseline.ignored_count + canary.ignored_count > 0 {
     ignored = "{baseline.ignored_count} baseline, {canary.ignored_count} canary"
     lines.push("files and folders ignored for not ending in .snap: {ignored}")
+  }
+
+  if baseline.left_out_count is some(before) and canary.left_out_count is some(after) {
+    lines.push("records left out for warm-up: {before} baseline, {after} canary")
   }
 
   Report {

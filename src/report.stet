@@ -179,8 +179,12 @@ pub fn text(
   canary: Group,
   min_records: MinRecords,
   tolerances: Tolerances,
+  has_warm_up: Bool,
 ) -> Text {
   claim result.contains(skipped_line(baseline.tally.unknown_count, canary.tally.unknown_count))
+  claim if has_warm_up {
+    result.ends_with(left_out_line(baseline.left_out_count, canary.left_out_count))
+  }
 
   var output = ""
   for metric in Metric.all {
@@ -200,11 +204,19 @@ pub fn text(
     output.add("{counts(baseline.ignored_count, canary.ignored_count)}\n")
   }
 
+  if has_warm_up {
+    output.add(left_out_line(baseline.left_out_count, canary.left_out_count))
+  }
+
   output
 }
 
 fn skipped_line(baseline: Int, canary: Int) -> Text {
   "records skipped for an unknown metric id: {counts(baseline, canary)}\n"
+}
+
+fn left_out_line(baseline: Int, canary: Int) -> Text {
+  "records left out for warm-up: {counts(baseline, canary)}\n"
 }
 
 fn heading(metric: Metric, baseline: Tally, canary: Tally, tolerances: Tolerances) -> Text {

@@ -17,13 +17,17 @@ type Command =
   // judge each metric, from two folders of .snap files
   | compare(baseline: cli.File, canary: cli.File, Compare)
   // print a file of tolerances, from a folder of machines that run one release
-  | suggest(folder: cli.File)
+  | suggest(folder: cli.File, Suggest)
 
 data Pack { file: cli.File? }
 
 data Compare {
   min_records: report.MinRecords = 1,  // how many records of a metric each group needs to pass
   tolerances: cli.File?,  // how much change to accept, in lines such as `api tail 10% + 1.5`
+  warm_up: RecordCount?,  // how many records of each metric to leave out at the start of each file
+}
+
+data Suggest {
   warm_up: RecordCount?,  // how many records of each metric to leave out at the start of each file
 }
 
@@ -49,6 +53,8 @@ Pack is cli.Cli { file as "FILE" }
 Compare is cli.Cli {
   min_records as "--min-records N", tolerances as "--tolerances FILE", warm_up as "--warm-up N"
 }
+
+Suggest is cli.Cli { warm_up as "--warm-up N" }
 
 const exit_trouble = 2
 
@@ -139,13 +145,17 @@ fn compare(
   report.outcome(baseline.tally, canary.tally, min_records, tolerances).exit_code
 }
 
-fn suggest(folder: Path) -> u8 {
+fn suggest(folder: Path, warm_up_length: Size) -> u8 {
   // Nothing is printed unless the folder was read without an error.
   claim never uses Stdout except [io.write_stdout]
   claim before io.write_stdout(_) { group.read_machines returned _ }
 
-  (machines, spreads) =
-    group.read_machines(folder, 0, Spreads.new(), (edit sum, machine) => sum.add(machine))
+  (machines, spreads) = group.read_machines(
+    folder,
+    warm_up_length,
+    Spreads.new(),
+    (edit sum, machine) => sum.add(machine),
+  )
   found = spreads.suggestion(machines.tally)
   io.write_stdout(found.text)
 
@@ -170,7 +180,7 @@ fn run(command: Command) -> u8 {
 
       compare(baseline.path(), canary.path(), options.min_records, accepted, options.warm_up?.value)
     }
-    :suggest(folder) => suggest(folder.path())
+    :suggest(folder, options) => suggest(folder.path(), options.warm_up?.value else 0)
   }
 }
 

@@ -945,6 +945,8 @@ test "the whole report matches the model's, with a drawn warm-up and links" (see
 // Records of a machine that's warm, and of one that isn't yet.
 const warm_api = "api 20 80 0 1024\n"
 const cold_api = "api 80 256 0.125 512\n"
+const warm_login = "login 8 32 0 64\n"
+const cold_login = "login 40 160 0 32\n"
 
 test "a warm-up goes on past a read's end, and its count has commas" with scenarios {
   with_tool(() => {
@@ -979,14 +981,85 @@ test "a warm-up is a whole number from 0 up, however large" with scenarios {
   with_tool(() => {
     expect compare_files(packed(warm_api), packed(warm_api)).exit_code == 0
     for word in ["-1", "1.5", "1e3", "1,000", "0x10", "60s", "+", "''", ""] {
-      result = run_command("compare old new --warm-up {word}")
-      expect result.exit_code == 2 and result.stdout == "" and result.stderr.contains("--warm-up")
+      for command in ["compare old new", "suggest old"] {
+        result = run_command("{command} --warm-up {word}")
+        expect result.exit_code == 2 and result.stdout == "" and result.stderr.contains("--warm-up")
+      }
     }
 
     for word in ["1", "+1", "007", "9223372036854775808", "9".repeat(40)] {
       result = run_command("compare old new --warm-up {word}")
       expect result.exit_code == 3 and result.stdout.count("(no records)") == 6
       expect result.stdout.ends_with("left out for warm-up: 1 baseline, 1 canary\n")
+      expect run_command("suggest old --warm-up {word}") == CommandResult { exit_code: 3 }
     }
+  })
+}
+
+test "suggest goes by the records that remain after each warm-up" with scenarios {
+  logins = cold_login + warm_login
+  with_tool(() => {
+    write_machines([
+      cold_api + warm_api + logins,
+      "api 80 70000 0 512\napi 21 80 0 1024\n" + logins,
+      warm_api + warm_api + logins,
+      warm_api + "api 20 84 0 1024\n" + logins,
+      cold_api + warm_api + warm_api + cold_login,
+    ])
+    result = run_command("suggest --warm-up 1 old")
+    expect result.exit_code == 3 and result.stderr == ""
+    expect result.stdout == """
+      api median 1.1
+      api tail 4.1
+      api errors 0.00000003
+      api throughput 0.76
+      # login median: too few machines
+      # login tail: too few machines
+      # login errors: too few machines
+      # login throughput: too few machines
+
+      """
+  })
+}
+
+// Draws new numbers, which may be infinite, for the first `length` records of each metric.
+fn redraw_warm_up(edit rng: Rng, rows: [Row], length: Int) -> List<Row> {
+  var redrawn = copy rows
+  for at, row in rows {
+    if row.id <= 6 and rows[..at].count(earlier => earlier.id == row.id) < length {
+      for i in [0, 1, 3] { redrawn[at].bits[i] = draw_bits(edit rng) }
+      redrawn[at].bits[2] = rng.below(0x3c01)
+    }
+  }
+
+  redrawn
+}
+
+test "however slow a warm-up was, it's as though it had never been written" (seed: u64)
+    with scenarios {
+  var rng = random.new(seed)
+  (length, centers) = (rng.below(4), List.filled_by(4, _ => draw_bits(edit rng)))
+  with_tool(() => {
+    for machine in 0..6 {
+      rows = draw_folder(edit rng, [2, 2, 3, 7], centers).rows
+      for (folder, written) in [
+        ("whole", rows),
+        ("slow", redraw_warm_up(edit rng, rows, length)),
+        ("cut", model.remaining(rows, length)),
+      ] {
+        write_file("{folder}/{machine}.snap", concat([model.header, model.encode(written)]))
+      }
+    }
+
+    suggested = run_command("suggest cut")
+    expect run_command("suggest --warm-up {length} whole") == suggested
+    expect run_command("suggest --warm-up {length} slow") == suggested
+
+    compared = run_command("compare --warm-up {length} whole whole")
+    expect run_command("compare --warm-up {length} whole slow") == compared
+    expect run_command("compare --warm-up {length} slow whole") == compared
+
+    cut = run_command("compare cut cut")
+    expect compared.stdout.starts_with(cut.stdout) and compared.exit_code == cut.exit_code
   })
 }

@@ -1063,3 +1063,174 @@ test "however slow a warm-up was, it's as though it had never been written" (see
     expect compared.stdout.starts_with(cut.stdout) and compared.exit_code == cut.exit_code
   })
 }
+
+test "each file has its own warm-up, and an infinity in one raises no doubt" with scenarios {
+  with_tool(() => {
+    write_file("old/a.snap", packed("api 20 70000 0 1024\n" + warm_api.repeat(2)))
+    write_file("old/b.snap", packed(warm_api.repeat(3)))
+    write_file("new/c.snap", packed("api 80 70000 0.125 512\n" + cold_api + warm_api))
+    write_file("new/d.snap", packed(cold_api.repeat(2) + warm_api.repeat(2)))
+    result = run_command("compare --warm-up 2 old new")
+    expect result.exit_code == 0 and result.stderr == ""
+    expect result.stdout == """
+      pages: indistinguishable (no records)
+      api: indistinguishable (records: 2 baseline, 3 canary)
+        mean of              baseline  canary               true change  verdict
+        median latency (ms)        20      20    -0.015625 to +0.015625  indistinguishable
+        tail latency (ms)          80      80        -0.0625 to +0.0625  indistinguishable
+        error rate                  0       0  -2.9802e-8 to +2.9802e-8  indistinguishable
+        throughput (req/s)       1024    1024            -0.75 to +0.75  indistinguishable
+      login: indistinguishable (no records)
+      search: indistinguishable (no records)
+      database: indistinguishable (no records)
+      cache: indistinguishable (no records)
+      records skipped for an unknown metric id: 0 baseline, 0 canary
+      records left out for warm-up: 4 baseline, 4 canary
+
+      """
+  })
+}
+
+test "each metric has its own warm-up, and a regression after it is still worse" with scenarios {
+  with_tool(() => {
+    write_file("old/a.snap", packed((warm_api + warm_login).repeat(2)))
+    write_file(
+      "new/c.snap",
+      packed(cold_api + warm_api.repeat(2) + cold_login + "login 10 32 0 64"),
+    )
+    result = run_command("compare --warm-up 1 old new")
+    expect result.exit_code == 1 and result.stderr == ""
+    expect result.stdout == """
+      pages: indistinguishable (no records)
+      api: indistinguishable (records: 1 baseline, 2 canary)
+        mean of              baseline  canary               true change  verdict
+        median latency (ms)        20      20    -0.015625 to +0.015625  indistinguishable
+        tail latency (ms)          80      80        -0.0625 to +0.0625  indistinguishable
+        error rate                  0       0  -2.9802e-8 to +2.9802e-8  indistinguishable
+        throughput (req/s)       1024    1024            -0.75 to +0.75  indistinguishable
+      login: worse (records: 1 baseline, 1 canary)
+        mean of              baseline  canary               true change  verdict
+        median latency (ms)         8      10        +1.9922 to +2.0059  worse
+        tail latency (ms)          32      32    -0.023438 to +0.023438  indistinguishable
+        error rate                  0       0  -2.9802e-8 to +2.9802e-8  indistinguishable
+        throughput (req/s)         64      64    -0.046875 to +0.046875  indistinguishable
+      search: indistinguishable (no records)
+      database: indistinguishable (no records)
+      cache: indistinguishable (no records)
+      records skipped for an unknown metric id: 0 baseline, 0 canary
+      records left out for warm-up: 2 baseline, 2 canary
+
+      """
+  })
+}
+
+test "a header doesn't start a warm-up again, and unknown ids are no part of one" with scenarios {
+  with_tool(() => {
+    write_file(
+      "old/a.snap",
+      packed("") + model.encode([Row { id: 7, bits: [0; 4] }]) + packed(warm_api.repeat(3))[10..],
+    )
+    write_file(
+      "new/c.snap",
+      packed("")
+        + model.encode([Row { id: 9, bits: [0; 4] }; 2])
+        + packed(cold_api)[10..]
+        + packed(cold_api + "api 16 80 0 1024"),
+    )
+    result = run_command("compare --warm-up 2 old new")
+    expect result.exit_code == 0 and result.stderr == ""
+    expect result.stdout == """
+      pages: indistinguishable (no records)
+      api: better (records: 1 baseline, 1 canary)
+        mean of              baseline  canary               true change  verdict
+        median latency (ms)        20      16        -4.0117 to -3.9844  better
+        tail latency (ms)          80      80        -0.0625 to +0.0625  indistinguishable
+        error rate                  0       0  -2.9802e-8 to +2.9802e-8  indistinguishable
+        throughput (req/s)       1024    1024            -0.75 to +0.75  indistinguishable
+      login: indistinguishable (no records)
+      search: indistinguishable (no records)
+      database: indistinguishable (no records)
+      cache: indistinguishable (no records)
+      records skipped for an unknown metric id: 1 baseline, 2 canary
+      records left out for warm-up: 2 baseline, 2 canary
+
+      """
+  })
+}
+
+test "a warm-up of 0 only adds its line" with scenarios {
+  with_tool(() => {
+    write_file("old/a.snap", packed(warm_api.repeat(2)))
+    write_file("new/c.snap", packed(cold_api + warm_api))
+    result = run_command("compare --warm-up 0 old new")
+    expect result.exit_code == 1 and result.stderr == ""
+    expect result.stdout == """
+      pages: indistinguishable (no records)
+      api: worse (records: 2 baseline, 2 canary)
+        mean of              baseline  canary             true change  verdict
+        median latency (ms)        20      50      +29.973 to +30.027  worse
+        tail latency (ms)          80     168      +87.922 to +88.109  worse
+        error rate                  0  0.0625  +0.062485 to +0.062531  worse
+        throughput (req/s)       1024     768      -256.69 to -255.38  worse
+      login: indistinguishable (no records)
+      search: indistinguishable (no records)
+      database: indistinguishable (no records)
+      cache: indistinguishable (no records)
+      records skipped for an unknown metric id: 0 baseline, 0 canary
+      records left out for warm-up: 0 baseline, 0 canary
+
+      """
+  })
+}
+
+test "tolerances and the least number of records go by what remains" with scenarios {
+  with_tool(() => {
+    write_file("old/a.snap", packed(warm_api.repeat(4)))
+    write_file("new/c.snap", packed(cold_api + "api 21 80 0 1024\n".repeat(2)))
+    write_file("limits.txt", "* median 10%\n")
+    result = run_command("compare --warm-up 1 --tolerances limits.txt --min-records 3 old new")
+    expect result.exit_code == 3 and result.stderr == ""
+    expect result.stdout == """
+      pages: indistinguishable (no records)
+      api: indistinguishable (records: 3 baseline, 2 canary)
+        mean of              baseline  canary               true change  tolerance  verdict
+        median latency (ms)        20      21       +0.98438 to +1.0156        10%  indistinguishable
+        tail latency (ms)          80      80        -0.0625 to +0.0625          0  indistinguishable
+        error rate                  0       0  -2.9802e-8 to +2.9802e-8          0  indistinguishable
+        throughput (req/s)       1024    1024            -0.75 to +0.75          0  indistinguishable
+        too few records: each group needs 3
+      login: indistinguishable (no records)
+      search: indistinguishable (no records)
+      database: indistinguishable (no records)
+      cache: indistinguishable (no records)
+      records skipped for an unknown metric id: 0 baseline, 0 canary
+      records left out for warm-up: 1 baseline, 1 canary
+
+      """
+  })
+}
+
+test "a canary doesn't pass if its warm-up was all that it had of a metric" with scenarios {
+  with_tool(() => {
+    write_file("old/a.snap", packed(warm_api.repeat(4) + warm_login.repeat(4)))
+    write_file("new/c.snap", packed(cold_api.repeat(2) + cold_login.repeat(3) + warm_login))
+    result = run_command("compare --warm-up 3 old new")
+    expect result.exit_code == 3 and result.stderr == ""
+    expect result.stdout == """
+      pages: indistinguishable (no records)
+      api: indistinguishable (no canary records)
+      login: indistinguishable (records: 1 baseline, 1 canary)
+        mean of              baseline  canary               true change  verdict
+        median latency (ms)         8       8  -0.0058594 to +0.0058594  indistinguishable
+        tail latency (ms)          32      32    -0.023438 to +0.023438  indistinguishable
+        error rate                  0       0  -2.9802e-8 to +2.9802e-8  indistinguishable
+        throughput (req/s)         64      64    -0.046875 to +0.046875  indistinguishable
+      search: indistinguishable (no records)
+      database: indistinguishable (no records)
+      cache: indistinguishable (no records)
+      records skipped for an unknown metric id: 0 baseline, 0 canary
+      records left out for warm-up: 6 baseline, 5 canary
+
+      """
+  })
+}

@@ -4,7 +4,7 @@ import io
 import system
 import ./record
 import ./tally { Tally }
-import ./warm_up { WarmUp }
+import ./warm_up { WarmUp, remaining, remaining_joins }
 
 pub const extension = ".snap"
 
@@ -38,6 +38,7 @@ pub fn read_machines<S: Owned>(
 ) -> (Group, S) {
   // One file that's refused is enough to refuse the folder, and only the other names are ignored.
   claim if succeeds { read_file never failed }
+  claim before read_file(_, length) { length == warm_up_length }
   claim if succeeds {
     any io.list_names(listed) returned names {
       listed == folder
@@ -70,6 +71,10 @@ type DistinctFiles { ids: Set<FileId> = Set(), tally: Tally = Tally.new(), left_
 
 // Returns whether the file is new.
 fn DistinctFiles.add(edit self, file: FileTally) -> Bool {
+  // A file's left-out records are counted just when its other records are added.
+  claim @tally.entries == old @tally.entries + if result { file.tally.entries } else { [] }
+  claim @left_out_count == old @left_out_count + if result { file.left_out_count } else { 0 }
+
   if not @ids.add(file.id) { return false }
   @tally.add(file.tally)
   @left_out_count += file.left_out_count
@@ -95,13 +100,15 @@ pub proof fn appending_hides_no_cut(cut: [u8], appended: [u8]) {
 
 fn read_file(path: Path, warm_up_length: Size) -> FileTally {
   // Unless it can't be read, a file is refused exactly when it's damaged, and otherwise each of its
-  // entries is added once. That's if nothing changes the file meanwhile.
+  // entries is either added once or counted as left out. That's if nothing changes it meanwhile.
   claim never uses files except [files.read]
   claim every contents: List<u8> {
     if io.holds(path.display(), contents) {
       (if fails BadFile(_) { not is_intact(contents) })
         and if succeeds {
-          is_intact(contents) and result.tally.entries == record.entries(contents)
+          is_intact(contents)
+            and result.tally.entries == remaining([], record.entries(contents), warm_up_length)
+            and result.left_out_count == record.entries(contents).size - result.tally.entries.size
         }
     }
   }
@@ -118,13 +125,15 @@ fn read_file(path: Path, warm_up_length: Size) -> FileTally {
   while input.fill(2 * record.size) >= record.size {
     invariant input.name == path.display() and input.end == system.no_limit
     invariant input.position() % record.size == 0
-    invariant not total.entries.any(entry => entry.is_damaged())
+    invariant not warm_up.seen.any(entry => entry.is_damaged())
+    invariant warm_up.length == warm_up_length
+    invariant total.entries == remaining([], warm_up.seen, warm_up_length)
     invariant every contents: List<u8> {
       if io.holds(path.display(), contents) {
         contents.size >= 10
           and contents[..10] == record.header.bytes
           and input.position() <= contents.size
-          and total.entries == record.entries(contents[..input.position()])
+          and warm_up.seen == record.entries(contents[..input.position()])
           and every at in 0..input.position() { not record.is_cut_at(contents, at) }
       }
     }
@@ -148,7 +157,7 @@ fn read_file(path: Path, warm_up_length: Size) -> FileTally {
       if io.holds(path.display(), contents) {
         to <= contents.size
           and record.entries(contents[..to])
-            == total.entries + record.entries(input.buffered()[..size])
+            == warm_up.seen + record.entries(input.buffered()[..size])
           and record.entries(contents)
             == record.entries(contents[..to]) + record.entries(contents[to..])
       }
@@ -157,6 +166,12 @@ fn read_file(path: Path, warm_up_length: Size) -> FileTally {
       record.entries_split(contents, from, to)
     }
 
+    proof remaining_joins(
+      [],
+      warm_up.seen,
+      record.entries(input.buffered()[..size]),
+      warm_up_length,
+    )
     total.add_entries(input.buffered()[..size], edit warm_up) catch e {
       fail BadFile {
         name: input.name,

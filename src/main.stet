@@ -109,6 +109,7 @@ fn compare(
 ) -> u8 {
   // There's no report and no verdict unless both folders were read without an error.
   claim never uses Stdout except [io.write_stdout]
+  claim before group.read_folder(_, length) { length == (warm_up_length else 0) }
   claim before io.write_stdout(output) {
     any group.read_folder(first, _) returned baseline {
       any group.read_folder(second, _) returned canary {
@@ -148,6 +149,7 @@ fn compare(
 fn suggest(folder: Path, warm_up_length: Size) -> u8 {
   // Nothing is printed unless the folder was read without an error.
   claim never uses Stdout except [io.write_stdout]
+  claim before group.read_machines<Spreads>(_, length, _, _) { length == warm_up_length }
   claim before io.write_stdout(_) { group.read_machines returned _ }
 
   (machines, spreads) = group.read_machines(

@@ -7,7 +7,7 @@ import ./metrics { Measure, Metric }
 import ./record { Entry }
 import ./rounding { Code }
 import ./summary { Summary }
-import ./warm_up { WarmUp }
+import ./warm_up { WarmUp, remaining, remaining_joins }
 
 // One metric's records. `ranges` has one for each Measure.
 pub data Totals { stored: Summary = Summary {}, ranges: [Range; 4] = [Range {}; 4] }
@@ -88,14 +88,24 @@ pub fn Tally.add_entries(edit self, bytes: [u8], edit warm_up: WarmUp) fails Dam
   require bytes.size % record.size == 0
 
   claim fails == record.entries(bytes).any(entry => entry.is_damaged())
-  claim if succeeds { @entries == old @entries + record.entries(bytes) }
+  claim if succeeds {
+    warm_up.is_past(old warm_up, record.entries(bytes))
+      and @entries == old @entries + (old warm_up).keeps(record.entries(bytes))
+  }
 
   for start in 0..bytes.size by batch_bytes {
-    invariant @entries == old @entries + record.entries(bytes[..start])
+    invariant warm_up.is_past(old warm_up, record.entries(bytes[..start]))
+    invariant @entries == old @entries + (old warm_up).keeps(record.entries(bytes[..start]))
     invariant not record.entries(bytes[..start]).any(entry => entry.is_damaged())
 
     batch = bytes[start..min(start + batch_bytes, bytes.size)]
     proof record.entries_split(bytes, start, start + batch.size)
+    proof remaining_joins(
+      (old warm_up).seen,
+      record.entries(bytes[..start]),
+      record.entries(batch),
+      warm_up.length,
+    )
     @add(tally_batch(batch, edit warm_up) catch e {
       fail Damaged { ..e, offset: start + e.offset }
     })
@@ -110,20 +120,22 @@ fn tally_batch(bytes: [u8], edit warm_up: WarmUp) -> Tally fails Damaged {
   require bytes.size <= batch_bytes, bytes.size % record.size == 0
 
   claim fails == record.entries(bytes).any(entry => entry.is_damaged())
-  claim if succeeds { result.entries == record.entries(bytes) }
+  claim if succeeds {
+    warm_up.is_past(old warm_up, record.entries(bytes))
+      and result.entries == (old warm_up).keeps(record.entries(bytes))
+  }
 
+  spec kept = warm_up.keeps(record.entries(bytes))
   var sums = [Sums {}; metric_count]
   unknown_count = add_records(bytes, edit sums, edit warm_up)
   var by_metric = [Totals {}; metric_count]
   for i in 0..metric_count { by_metric[i] = sums[i].totals() }
 
-  prove every metric: Metric {
-    by_metric[Int(metric)].are_totals_of(record.entries(bytes), metric)
-  } by {
-    sums_give_totals(sums[Int(metric)], by_metric[Int(metric)], record.entries(bytes), metric)
+  prove every metric: Metric { by_metric[Int(metric)].are_totals_of(kept, metric) } by {
+    sums_give_totals(sums[Int(metric)], by_metric[Int(metric)], kept, metric)
   }
 
-  Tally { by_metric, unknown_count, entries: proof_only(record.entries(bytes)) }
+  Tally { by_metric, unknown_count, entries: proof_only(kept) }
 }
 
 // Returns how many records had an unknown id. This is the hot loop. It's a function of its own
@@ -132,32 +144,36 @@ simd fn add_records(bytes: [u8], edit sums: [Sums; metric_count], edit warm_up: 
     fails Damaged {
   proved require bytes.size <= batch_bytes, bytes.size % record.size == 0, are_sums_of(sums, [])
 
-  claim fails == record.entries(bytes).any(entry => entry.is_damaged())
+  claim fails == record.entries(bytes).any(it => it.is_damaged())
   claim if succeeds {
-    are_sums_of(sums, record.entries(bytes))
-      and result == record.entries(bytes).count(entry => entry is :unknown_metric)
+    warm_up.is_past(old warm_up, record.entries(bytes))
+      and are_sums_of(sums, (old warm_up).keeps(record.entries(bytes)))
+      and result == (old warm_up).keeps(record.entries(bytes)).count(it => it is :unknown_metric)
   }
 
   var unknown_count = 0
   for offset in 0..=bytes.size - record.size by record.size {
-    invariant are_sums_of(sums, record.entries(bytes[..offset]))
+    invariant warm_up.is_past(old warm_up, record.entries(bytes[..offset]))
+    invariant are_sums_of(sums, (old warm_up).keeps(record.entries(bytes[..offset])))
     invariant unknown_count
-      == record.entries(bytes[..offset]).count(entry => entry is :unknown_metric)
-    invariant not record.entries(bytes[..offset]).any(entry => entry.is_damaged())
+      == (old warm_up).keeps(record.entries(bytes[..offset])).count(it => it is :unknown_metric)
+    invariant not record.entries(bytes[..offset]).any(it => it.is_damaged())
 
     proof record.entries_split(bytes, offset, offset + record.size)
-    spec before = sums
-    match record.decode(bytes[offset..offset + record.size]) {
-      :known(found) => if not warm_up.leaves_out(found.metric) {
-        sums[Int(found.metric)].add(found.codes)
-      }
+    spec (before, kept) = (sums, (old warm_up).keeps(record.entries(bytes[..offset])))
+    entry = record.decode(bytes[offset..offset + record.size])
+    prove record.entries(bytes[..offset + record.size]) == record.entries(bytes[..offset]) + [entry]
+    if warm_up.leaves_out(entry) { continue }
+    prove (old warm_up).keeps(record.entries(bytes[..offset + record.size])) == kept + [entry]
+    match entry {
+      :known(found) => sums[Int(found.metric)].add(found.codes)
       :unknown_metric => unknown_count += 1
       :header => {}
       :other_header => fail Damaged { damage: :other_header, offset }
       :impossible_number => fail Damaged { damage: :impossible_number, offset }
     }
 
-    proof sums_follow(before, sums, bytes, offset)
+    proof sums_follow(before, sums, kept, entry)
   }
 
   unknown_count

@@ -44,14 +44,11 @@ proof fn column_grows(before: Sums, after: Sums, codes: [Code; 4], i: Int, earli
 proof fn sums_follow(
   before: [Sums; metric_count],
   after: [Sums; metric_count],
-  bytes: [u8],
-  offset: Int,
+  earlier: [Entry],
+  entry: Entry,
 ) {
-  require 0 <= offset, offset + record.size <= bytes.size <= batch_bytes, offset % record.size == 0
-
-  spec earlier = record.entries(bytes[..offset])
-  spec entry = record.decode(bytes[offset..offset + record.size])
-
+  require earlier.size < batch_bytes / record.size
+  require if entry is :known(found) { found.codes[2] <= rounding.one }
   require are_sums_of(before, earlier)
   require every k in 0..metric_count {
     if entry is :known(found) and Int(found.metric) == k {
@@ -61,10 +58,8 @@ proof fn sums_follow(
     }
   }
 
-  claim are_sums_of(after, record.entries(bytes[..offset + record.size]))
+  claim are_sums_of(after, earlier + [entry])
 
-  record.entries_split(bytes, offset, offset + record.size)
-  prove record.entries(bytes[..offset + record.size]) == earlier + [entry]
   prove every metric: Metric {
     every i in 0..4 {
       after[Int(metric)].has_column(i, record.column(earlier + [entry], metric, i))

@@ -48,3 +48,21 @@ code=0
 # It can't be exactly 3.5, so that much clears it. Tolerances may come through a pipe.
 sed 's/^api median .*/api median 3.5/' suggested |
   "$PROGRAM" compare --tolerances /dev/stdin old new > report
+
+# One more canary is slow for its first minute. That fails the release, unless it's left out.
+{ yes 'api 60000 80 0 1200' | head -n 60 | "$PROGRAM" pack; cat new/1.snap; } > new/6.snap
+printf '* median 4\n* tail 1%%\n* errors 1%%\n' > limits
+code=0
+"$PROGRAM" compare --tolerances limits old new > report || code=$?
+[ "$code" -eq 1 ] || { echo "expected exit code 1, but got $code"; exit 1; }
+
+"$PROGRAM" compare --warm-up 60 --tolerances limits old new > report
+grep -qx 'api: indistinguishable (records: 8,202,300 baseline, 518,100 canary)' report
+[ "$(tail -n 1 report)" = 'records left out for warm-up: 34,200 baseline, 2,160 canary' ]
+"$PROGRAM" suggest --warm-up 60 new | grep -qx 'api median 2.1'
+
+# A warm-up may take all the records.
+code=0
+"$PROGRAM" compare --warm-up 100000 old new > report || code=$?
+[ "$code" -eq 3 ] || { echo "expected exit code 3, but got $code"; exit 1; }
+[ "$(tail -n 1 report)" = 'records left out for warm-up: 49,248,000 baseline, 3,110,460 canary' ]

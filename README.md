@@ -49,10 +49,25 @@ Read a suggestion before you rely on it, and know the limits:
 - **One odd machine widens a suggestion.** The two most extreme machines set it, so one that's sick lets real regressions through. Take its file out, or edit the line.
 - **A mean can hide one bad machine.** `compare` judges each group's mean, so one canary in ten that's 10 ms slower counts as 1 ms.
 
+## Leaving out a warm-up
+A release is slow just after it starts, while its caches fill. Give `--warm-up N` to `compare` and `suggest`, and they leave out the first N records of each metric in each file, or all of them if it has no more:
+
+    out/canary suggest --warm-up 60 fleet > tolerances.txt
+    out/canary compare --warm-up 60 --tolerances tolerances.txt fleet next
+
+N is a whole number from 0 up. The counts, the means, `--min-records` and the suggestions all go by the records that remain, and an infinity that's left out raises no doubt. Records with an unknown id are skipped and counted as ever, and damage is an error even in a record that's left out. With the option, the report ends with one more line:
+
+    records left out for warm-up: 3,600 baseline, 1,080 canary
+
+Know the limits:
+- **N counts records, not seconds.** 60 is a minute only if the metric has a record every second. If a rare metric loses all its records in both groups, it has `no records`, and the canary can pass without it.
+- **A file that was joined from several has only one warm-up.** The count runs from the start of the file, and a header further on doesn't start it again. Keep each run in a file of its own.
+- **Give both commands the same N.** Otherwise the tolerances are measured on other records than those that they judge.
+
 ## Commands
 `canary pack [FILE]` reads lines from the file or standard input, and writes their records to standard output as they arrive. A line has a metric's name, the median and tail latency in ms, the error rate from 0 to 1, and the requests per second. It must end with a newline, so that a line that was cut short is never stored. The metrics are pages, api, login, search, database and cache, with the ids 1 to 6.
 
-`canary compare [--min-records N] [--tolerances FILE] BASELINE CANARY` reads the `.snap` files directly in the two folders, and compares each measure's mean. A file counts once in its folder, however many links lead to it. A metric is worse if any of its measures is, and otherwise better if any is. A day of records from 100 machines (52 million) takes about 0.2 s on four cores, once the files are cached.
+`canary compare [--min-records N] [--tolerances FILE] [--warm-up N] BASELINE CANARY` reads the `.snap` files directly in the two folders, and compares each measure's mean. A file counts once in its folder, however many links lead to it. A metric is worse if any of its measures is, and otherwise better if any is. A day of records from 100 machines (52 million) takes about 0.2 s on four cores, once the files are cached.
 
 Records have no time, so `compare` can't know how many to expect, and by default one record in each group is enough. To catch a canary that died, give `--min-records N`, a whole number from 1 up. If a metric has records in both groups, but fewer than N in either, a line under its table says `too few records: each group needs N`, and the canary doesn't pass. N counts all of a group's machines together, so it can't show that one of them died, or that the groups cover the same period.
 
@@ -69,7 +84,7 @@ A measure's *allowance* is the amount plus that percentage of the baseline's tru
 - `overflow: can't judge tail latency (ms)`, if either group stored an infinity for it. A value from 65,520 up is stored so, and could have been any size.
 - Failing that, `rounding: can't judge tail latency (ms)`, if it would be worse with no tolerance.
 
-`canary suggest FOLDER` reads a folder as `compare` does, takes each file for one machine, and prints a file of tolerances. For each measure of each metric that has records, it takes the machines that have such records and stored no infinity for it. The amount is the least number of two significant digits that's above their *spread*, from the lowest bound on a machine's true mean to the highest. With fewer than five such machines, it prints a comment such as `# api median: too few machines`, which leaves that tolerance at 0.
+`canary suggest [--warm-up N] FOLDER` reads a folder as `compare` does, takes each file for one machine, and prints a file of tolerances. For each measure of each metric that has records, it takes the machines that have such records and stored no infinity for it. The amount is the least number of two significant digits that's above their *spread*, from the lowest bound on a machine's true mean to the highest. With fewer than five such machines, it prints a comment such as `# api median: too few machines`, which leaves that tolerance at 0.
 
 | Exit code | Meaning |
 |-|-|
@@ -86,7 +101,8 @@ The claims judge the program by src/binary16.stet, which defines 16-bit floats a
 
 - **Rounding.** Every 64-bit float from 0 up is rounded to the nearest 16-bit value, and a tie goes to the even one. A line that `pack` accepts gives a record of the metric that it names, where no 16-bit value is nearer to each number, once that's read as a 64-bit float. If that float is a tie, the decimal's digits choose the side, which is only tested. So is storing a number that's too large for a 64-bit float as infinity.
 - **Records.** The record of such a line reads back as it was written. One with an unknown id is always recognized as unknown, and one with a known id is refused exactly when it has a NaN, a minus sign or an error rate above 1. No 10 bytes crash the decoder.
-- **Files.** A file that can be read is refused exactly when it doesn't start with the header, ends inside an entry (a record or a header), has a header in the middle of an entry, has another version's header or has a refused record. Otherwise each of its records is added once. This assumes that the file doesn't change while it's read. If a file is refused, there's no report.
+- **Files.** A file that can be read is refused exactly when it doesn't start with the header, ends inside an entry (a record or a header), has a header in the middle of an entry, has another version's header or has a refused record. Otherwise each of its records is added once, unless a warm-up leaves it out. This assumes that the file doesn't change while it's read. If a file is refused, there's no report.
+- **Warm-up.** Each metric loses just its first N records in a file, or all if it has no more, and no record with an unknown id is lost. A file's count of left-out records is exactly the number that weren't added, and the report ends with the line that's made from the two groups' counts. Adding up those counts over a folder is only tested. Whatever measurements the left-out records hold, the same records remain, and the points below are about those. That the printed report and suggestions are then the same is only tested.
 - **Bounds.** A group's bounds on a measure allow every total that its records' true values could have had, and no other. A true value is never negative, and a true error rate is never above 1.
 - **Verdicts.** A metric is worse exactly when both groups have records of it, and some measure's loss is more than its allowance for all the true values that round to those records. It's better exactly when it isn't worse, and some measure's gain is more than its allowance for all of them. Whatever the tolerance, a measure is indistinguishable if the two true means could be equal.
 - **Unknown ids.** A group's count of skipped records is the number that have an unknown id, and those change no verdict. The report has the line that's made from the two counts.
@@ -98,10 +114,11 @@ Apart from the decoder's, these are about runs that finish. They don't rule out 
 
 ## What's only tested
 - Reading lines, accepting the valid ones, refusing the others and writing the records. Drawn input is cut at every byte. The decimals at and beside every tie are tried, and the built program is compared with Python's half floats.
-- Finding a folder's files, and putting their records together. Adding one file's totals to another's is proved, but not that the loop over the files does so once for each, whatever its names. That's tried with drawn links.
+- Finding a folder's files, and putting their records together. Adding one file's totals and left-out count to another's is proved, but not that the loop over the files does so once for each, whatever its names. That's tried with drawn links.
 - Reading a file of tolerances, and choosing each measure's line. The proofs start from the percentage and the amount that were chosen. The built program is compared with Python's exact fractions, on amounts at the very edge of a change.
 - `suggest` as a whole: which machines count, that an amount is the least one, its text, and the exit code. Drawn machines are checked against Python, and then split into two groups in every way and compared.
-- The report: its words, its counts, that it shows each metric once with its own verdict, and the means and ranges in its tables. Along with the exit code, all that is compared with a plain version in exact fractions, on drawn records and tolerances. The built program's verdicts are compared with Python's too.
-- The command line, including the reading of N, the error messages and the offsets in them.
+- The report: its words, its counts, that it shows each metric once with its own verdict, and the means and ranges in its tables. Along with the exit code, all that is compared with a plain version in exact fractions, on drawn records, tolerances and warm-ups. The built program's verdicts are compared with Python's too.
+- `--warm-up` as a whole. Both commands are run on drawn files, on the same files with other numbers in their warm-ups, and on files that were cut by a plain version.
+- The command line, including the reading of each N, the error messages and the offsets in them.
 
 Counts and totals are checked for overflow at run time, which would take 2^63 records.

@@ -1,0 +1,45 @@
+# Reviews
+
+## 2027-01-07, of 27b6b9f
+One bug, in files that are replaced during a run. No wrong answer was found on files that stay as they are.
+
+### What was tried
+- 95,232 decimals at and beside every tie, in many spellings, and 2,500 drawn pairs of folders with links, warm-ups, tolerances and unknown ids. `pack`'s records, `compare`'s verdicts, exit codes and closing counts, and `suggest`'s output all matched a new model in exact fractions.
+- Odd file names, links, a named pipe, one folder inside the other, odd values of each N, CR and a byte-order mark, a full disk, `suggest` piped into `compare`, and four `pack`s appending to one file.
+- A 5 GB file, 100,000 files, a 200 MB line, and a million lines of ties. The last was the slowest, at 8 s.
+- Files that were appended to, cut, removed or replaced during a run.
+
+### Bug 1: a machine is silently dropped if files are replaced during a run, and a worse canary passes
+**Input.** Two files are refreshed while `compare` runs, by writing a copy and renaming it into place, as a job that syncs a folder does. Every name has the same bytes throughout, and there are no links. This was on ext4, with four cores. The large b.snap only makes the run last long enough.
+
+    mkdir old new
+    echo 'api 20 80 0 100' | canary pack > old/a.snap
+    for name in a $(seq -f c%g 40); do cp old/a.snap new/$name.snap; done
+    yes 'api 20 80 0 100' | head -n 20000000 | canary pack > new/b.snap
+    yes 'api 900 9000 1 100' | head -n 100000 | canary pack > new/z.snap
+    canary compare old new; echo "exit $?"
+    (sleep 0.03; for name in a z; do cp new/$name.snap new/tmp; mv new/tmp new/$name.snap; done) &
+    canary compare old new; echo "exit $?"; wait
+
+**The right answer.** Both runs give `api: worse (records: 1 baseline, 20,100,041 canary)` and exit with 1, since the old and new z.snap hold the same regression. An error would do too. NOTES.md says that such a regression is always called worse (rule 2), and that copies are separate files.
+
+**What it did.** In 4 of 5 tries, the second run gave `api: indistinguishable (records: 1 baseline, 20,000,041 canary)` and exited with 0. All of z.snap was missing, with no warning.
+
+Also seen:
+- It doesn't need a large file. With 100 files of 3,600 records, and a loop that refreshed them in a shuffled order, 52 of 200 runs lost from one to four files. With 100 files of a day's records, at least 19 of 20 did. Refreshing them in the order of their names lost none.
+- `suggest new`, during the same refresh, printed `api median 0.016` in place of `api median 890`, in 3 of 3 tries.
+- A file can count twice too, against rule 8. With `ln -s a.snap new/latest.snap`, and only a.snap refreshed, the count was 20,100,042 in 3 of 3 tries.
+
+### Gaps for the owner to decide
+Each was tried, and follows from README.md or NOTES.md, so none is counted as a bug. The ones that pass a bad canary come first.
+
+1. **A warm-up can swallow a metric or a machine.** With 50 `login` records in each group, at 20 ms and 900 ms, and a healthy `api`, the exit code is 1. With `--warm-up 60 --min-records 500` it's 0. Likewise, a canary machine that died after 50 failing records passes beside a healthy one. Should losing every record be missing evidence?
+2. **A lost `%` turns a tolerance off.** A file that's cut to `api errors 25`, with no newline, passes an error rate that rose from 0 to 1. Should an amount above 1 for errors be refused, or a last line with no newline, as in `pack`?
+3. **Quiet seconds weigh as much as busy ones.** Against a steady error rate of 0.01, a canary with 597 clean seconds of 1 request, and 3 seconds in which all 20,000 failed, is `better`. It failed 99% of its requests.
+4. **Zeroed or missing records don't stop a pass.** With a canary's 600 failing records zeroed, as a power cut can leave them, the exit code is 0, and they show only as skipped. If the file is cut just before them, nothing shows. Only a high enough `--min-records` would catch either.
+5. **Nor does an ignored file.** A failing machine in `b.snap.1` or `B.SNAP` shows only in the count of ignored files, and `suggest` doesn't give that count.
+6. **One odd machine sets a suggestion.** One bad record, in a file of its own beside four healthy machines, gave `api median 890` and `api errors 1.1` with exit code 0. A canary that failed every request then passed. No error rate can exceed that tolerance.
+7. **A mean hides one bad machine.** One canary in ten at 30 ms, against 20 ms, passes `api median 1.5`.
+8. **The same folder twice passes.** `compare old old` exits with 0, with no warning.
+9. **False alarms.** A file joined from two healthy runs is worse in spite of `--warm-up 60`. A machine at 23.2 ms fails the suggestion from five at 20 to 22 ms. Two equal groups at 70,000 requests a second exit with 3, for the overflow.
+10. **One unknown id is an error.** SPEC.md has unknown ids skipped, but a record with the id 0x4143 ("CA") refuses the folder, as another version's header.

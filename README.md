@@ -97,20 +97,26 @@ A measure's *allowance* is the amount plus that percentage of the baseline's tru
 A file starts with the 10 bytes `CANARY v1\n`, which may come again between records, so files can be joined or appended to. A header in the middle of a record shows that the record was cut short, and is an error. A record is five little-endian 16-bit fields: the metric's id, and then its four measures, in the order above, as IEEE 754 half floats. There's no checksum.
 
 ## What's proved
-The claims judge the program by src/binary16.stet, which defines 16-bit floats and their rounding in whole numbers. Facts about single 16-bit values, such as where their edges are, are worked out for all of them at each build, and the proofs start from those.
+The proofs go by src/binary16.stet, which defines 16-bit floats and their rounding in whole numbers. Facts about single 16-bit values are checked for all of them at each build.
 
-- **Rounding.** Every 64-bit float from 0 up is rounded to the nearest 16-bit value, and a tie goes to the even one. A line that `pack` accepts gives a record of the metric that it names, where no 16-bit value is nearer to each number, once that's read as a 64-bit float. If that float is a tie, the decimal's digits choose the side, which is only tested. So is storing a number that's too large for a 64-bit float as infinity.
-- **Records.** The record of such a line reads back as it was written. One with an unknown id is always recognized as unknown, and one with a known id is refused exactly when it has a NaN, a minus sign or an error rate above 1. No 10 bytes crash the decoder.
-- **Files.** A file that can be read is refused exactly when it doesn't start with the header, ends inside an entry (a record or a header), has a header in the middle of an entry, has another version's header or has a refused record. Otherwise each of its records is added once, unless a warm-up leaves it out. This assumes that the file doesn't change while it's read. If a file is refused, there's no report.
-- **Warm-up.** Each metric loses just its first N records in a file, or all if it has no more, and no record with an unknown id is lost. A file's count of left-out records is exactly the number that weren't added, and the report ends with the line that's made from the two groups' counts. Adding up those counts over a folder is only tested. Whatever measurements the left-out records hold, the same records remain, and the points below are about those. That the printed report and suggestions are then the same is only tested.
-- **Bounds.** A group's bounds on a measure allow every total that its records' true values could have had, and no other. A true value is never negative, and a true error rate is never above 1.
+For one line or one file:
+- **Rounding.** For a line that `pack` accepts, the record has the metric that it names, and a nearest 16-bit value to each number, once that's read as a 64-bit float. The rounding function sends a tie to the even value. But at a tie `pack` lets the decimal's digits decide, so its ties are only tested. So is storing a number that's too large for a 64-bit float as infinity.
+- **Records.** Such a record reads back as it was written. An unknown id is always recognized as unknown, apart from 0x4143 ("CA"), which is reserved for headers. A record with a known id is refused exactly when it has a NaN, a minus sign or an error rate above 1. No 10 bytes crash the decoder.
+- **Files.** If a file can be read, and doesn't change meanwhile, it's refused exactly when it's damaged: it doesn't start with the header, is cut in the middle of a record or a header, or has another version's header or a refused record. Then there's no report. Otherwise each of its records counts once in the file's totals, unless a warm-up leaves it out.
+- **Warm-up.** Each metric loses just its first N records in a file, or all if it has no more, and the file's count of left-out records is exact. No record with an unknown id is lost. The same records remain, whatever measurements the left-out ones hold.
+
+The rest is proved of the records that reach a group's totals. **That each file in the folder gets there, and just once, is only tested.** It can fail if files are replaced during a run, and a worse canary can then pass (see REVIEWS.md). Reading the tolerances and printing the answers are only tested too.
+- **Bounds.** A group's bounds on a measure allow every total that its records' true values could have had, and no other. A true value is taken to be at least 0, and a true error rate at most 1.
 - **Verdicts.** A metric is worse exactly when both groups have records of it, and some measure's loss is more than its allowance for all the true values that round to those records. It's better exactly when it isn't worse, and some measure's gain is more than its allowance for all of them. Whatever the tolerance, a measure is indistinguishable if the two true means could be equal.
-- **Unknown ids.** A group's count of skipped records is the number that have an unknown id, and those change no verdict. The report has the line that's made from the two counts.
-- **The outcome.** It's "worse" exactly when some metric is. Otherwise it's a pass exactly when some metric has records, both groups have at least N records of each metric that either reports, and no regression could be getting through: any measure that would be worse with no tolerance is cleared, and so is any for which either group stored an infinity.
+- **Unknown ids.** Records with an unknown id are counted exactly, and change no verdict.
+- **The outcome.** The canary is worse exactly when some metric is. Otherwise it passes exactly when all of these hold. So a loss that rounding could explain doesn't stop a pass, even if it might be beyond its allowance.
+  - Some metric has records.
+  - If either group has records of a metric, both have as many as `--min-records` asks for.
+  - A measure is cleared if it would be worse with no tolerance, or if either group stored an infinity for it.
 - **Raising tolerances.** A canary that passed still passes if no measure's percentage or amount is lower than before.
-- **Suggestions.** The bounds on a machine's mean lie within a spread once it's added, and stay there, and so do those of such machines put together. With that spread's amount as the tolerance, any two such groups are indistinguishable on that measure, and it's cleared. Adding the right machines, and printing the amount, is only tested.
+- **Suggestions.** A suggested amount is large enough for the machines that went into it: with it as the tolerance, any two groups of them are indistinguishable on that measure, and it's cleared. That the right machines go into it, and that it's no larger than it need be, is only tested.
 
-Apart from the decoder's, these are about runs that finish. They don't rule out a crash.
+Apart from the decoder's, these proofs are about runs that finish. They don't rule out a crash.
 
 ## What's only tested
 - Reading lines, accepting the valid ones, refusing the others and writing the records. Drawn input is cut at every byte. The decimals at and beside every tie are tried, and the built program is compared with Python's half floats.

@@ -1234,3 +1234,92 @@ test "a canary doesn't pass if its warm-up was all that it had of a metric" with
       """
   })
 }
+
+const steady_api = "api 20 80 0 32\n"
+const steady_login = "login 20 80 0 5\n"
+
+test "a canary doesn't pass if the warm-up took all of a metric in both groups" with scenarios {
+  failing_login = "login 896 3072 1 5\n"
+  with_tool(() => {
+    write_file("old/a.snap", packed((steady_api + steady_login).repeat(2) + steady_api.repeat(2)))
+    write_file("new/a.snap", packed((steady_api + failing_login + steady_api).repeat(2)))
+    result = run_command("compare --warm-up 2 --min-records 2 old new")
+    expect result.exit_code == 3 and result.stderr == ""
+    expect result.stdout == """
+      pages: indistinguishable (no records)
+      api: indistinguishable (records: 2 baseline, 2 canary)
+        mean of              baseline  canary               true change  verdict
+        median latency (ms)        20      20    -0.015625 to +0.015625  indistinguishable
+        tail latency (ms)          80      80        -0.0625 to +0.0625  indistinguishable
+        error rate                  0       0  -2.9802e-8 to +2.9802e-8  indistinguishable
+        throughput (req/s)         32      32    -0.023438 to +0.023438  indistinguishable
+      login: indistinguishable (no records after warm-up)
+      search: indistinguishable (no records)
+      database: indistinguishable (no records)
+      cache: indistinguishable (no records)
+      records skipped for an unknown metric id: 0 baseline, 0 canary
+      records left out for warm-up: 4 baseline, 4 canary
+
+      """
+  })
+}
+
+test "a metric that the warm-up took stops a pass, even if only one group had it" with scenarios {
+  with_tool(() => {
+    write_file("old/a.snap", packed(steady_api + steady_login + steady_api))
+    write_file("new/a.snap", packed(steady_api.repeat(2)))
+    for (folders, left_out) in [("old new", "2 baseline, 1"), ("new old", "1 baseline, 2")] {
+      result = run_command("compare --warm-up 1 {folders}")
+      expect result.exit_code == 3 and result.stderr == ""
+      expect headings(result.stdout) == [
+        "pages: indistinguishable (no records)",
+        "api: indistinguishable (records: 1 baseline, 1 canary)",
+        "login: indistinguishable (no records after warm-up)",
+        "search: indistinguishable (no records)",
+        "database: indistinguishable (no records)",
+        "cache: indistinguishable (no records)",
+        "records skipped for an unknown metric id: 0 baseline, 0 canary",
+        "records left out for warm-up: {left_out} canary",
+      ]
+    }
+  })
+}
+
+test "a canary that's worse still exits with 1 if the warm-up took another metric" with scenarios {
+  with_tool(() => {
+    write_file("old/a.snap", packed(steady_api.repeat(2) + steady_login.repeat(2)))
+    write_file("new/a.snap", packed(steady_api + "api 40 80 0 32\ncache 1 2 0 5\n" + steady_login))
+    result = run_command("compare --warm-up 1 old new")
+    expect result.exit_code == 1 and result.stderr == ""
+    expect headings(result.stdout) == [
+      "pages: indistinguishable (no records)",
+      "api: worse (records: 1 baseline, 1 canary)",
+      "login: indistinguishable (no canary records)",
+      "search: indistinguishable (no records)",
+      "database: indistinguishable (no records)",
+      "cache: indistinguishable (no records after warm-up)",
+      "records skipped for an unknown metric id: 0 baseline, 0 canary",
+      "records left out for warm-up: 2 baseline, 3 canary",
+    ]
+  })
+}
+
+test "suggest has too few machines for a metric that the warm-up took" with scenarios {
+  with_tool(() => {
+    write_machines([steady_api.repeat(2)[..]; 5])
+    write_file("old/2.snap", packed(steady_api.repeat(2) + steady_login))
+    result = run_command("suggest --warm-up 1 old")
+    expect result.exit_code == 3 and result.stderr == ""
+    expect result.stdout == """
+      api median 0.016
+      api tail 0.063
+      api errors 0.00000003
+      api throughput 0.024
+      # login median: too few machines
+      # login tail: too few machines
+      # login errors: too few machines
+      # login throughput: too few machines
+
+      """
+  })
+}

@@ -470,7 +470,8 @@ fn check_report(baseline: Folder, canary: Folder, min_records: Int? = none) {
 fn without_warm_up(folder: Folder, warm_up: Int?) -> Folder {
   length = warm_up else return folder
   rows = files_of(folder).flat_map(file => model.remaining(file, length))
-  Folder { ..folder, rows, left_out_count: folder.rows.size - rows.size }
+  written_ids = folder.rows.map(row => row.id)
+  Folder { ..folder, rows, left_out_count: folder.rows.size - rows.size, written_ids }
 }
 
 // Compares the folders as they are on the disk, which should come to these records.
@@ -1321,5 +1322,45 @@ test "suggest has too few machines for a metric that the warm-up took" with scen
       # login throughput: too few machines
 
       """
+  })
+}
+
+// Appends equal records of the metric to six machines' files, and returns how many each got.
+fn add_drawn_records(edit rng: Rng, folder: Str, metric: Str, most: Int) -> List<Int> {
+  counts = List.filled_by(6, _ => rng.below(most + 1))
+  for machine, count in counts {
+    name = "{folder}/{machine}.snap"
+    earlier = scenarios.read_file_bytes(name) else []
+    write_file(name, earlier + packed("{metric} 20 80 0 32\n".repeat(count)))
+  }
+
+  counts
+}
+
+test "whatever the warm-up, each metric that's in any file needs its records" (seed: u64)
+    with scenarios {
+  var rng = random.new(seed)
+  (length, least) = (rng.below(5), 1 + rng.below(8))
+  with_tool(() => {
+    var left_counts = List<Int>(), in_baseline = List<Text>()
+    for metric in ["api", ["pages", "login", "search", "database", "cache"][rng.below(5)]] {
+      groups = ["old", "new"].map(folder => {
+        most = if metric == "api" { 9 } else { [0, 1, 3, 9][rng.below(4)] }
+        add_drawn_records(edit rng, folder, metric, most)
+      })
+
+      if groups[0].sum() > 0 { in_baseline.push(metric) }
+      if groups[0].sum() + groups[1].sum() > 0 {
+        left_counts.extend(groups.map(counts => counts.sum(count => max(count - length, 0))))
+      }
+    }
+
+    has_enough = not left_counts.is_empty() and left_counts.all(count => count >= least)
+    compared = run_command("compare --warm-up {length} --min-records {least} old new")
+    expect compared.exit_code == if has_enough { 0 } else { 3 }
+
+    suggested = run_command("suggest --warm-up {length} old").stdout
+    expect suggested.lines().size == 4 * in_baseline.size
+    for metric in in_baseline { expect suggested.count("{metric} ") == 4 }
   })
 }

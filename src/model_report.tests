@@ -6,8 +6,13 @@ const measures = ["median latency (ms)", "tail latency (ms)", "error rate", "thr
 const measure_words = ["median", "tail", "errors", "throughput"]
 
 // All of a folder's records that count, and how many other files it has. With a warm-up, it also
-// has the number of records that were left out.
-pub data Folder { rows: List<Row>, ignored_count: Int = 0, left_out_count: Int? = none }
+// has the number of records that were left out, and the id of each record that was written.
+pub data Folder {
+  rows: List<Row>,
+  ignored_count: Int = 0,
+  left_out_count: Int? = none,
+  written_ids: List<Int> = [],
+}
 
 // The lines have one space between words, as they would without the table's padding.
 pub data Report { lines: List<Text>, exit_code: Int }
@@ -48,6 +53,12 @@ pub fn report(
     id = index + 1
     before = baseline.rows.count(row => row.id == id)
     after = canary.rows.count(row => row.id == id)
+    if before == 0 and after == 0 and (baseline.written_ids + canary.written_ids).has(id) {
+      lines.push("{name}: indistinguishable (no records after warm-up)")
+      is_in_doubt = true
+      continue
+    }
+
     if before == 0 or after == 0 {
       silent = if before == after { "" } else if before == 0 { "baseline " } else { "canary " }
       lines.push("{name}: indistinguishable (no {silent}records)")

@@ -4,7 +4,7 @@
 None.
 
 ## Rules that must always hold
-With `--warm-up`, the rules about verdicts, passes and suggestions go by the records that remain.
+With `--warm-up`, the rules about verdicts, passes and suggestions go by the records that remain. But a metric is *reported* if any file has a record of it, even one that's left out.
 
 1. I'm never told that the canary is better or worse if rounding could explain the difference.
 2. A regression that's beyond its allowance for all the true values is always called worse, whatever else improved.
@@ -12,7 +12,7 @@ With `--warm-up`, the rules about verdicts, passes and suggestions go by the rec
 4. A record with an unknown metric id is skipped and counted, and never changes a verdict.
 5. Every metric gets exactly one verdict: better, worse or indistinguishable.
 6. A file that ends in the middle of a record, or holds a number that can't be a measurement, gives me an error and no verdict. Appending another file to it doesn't hide that, and nor does `--warm-up`.
-7. `compare` never exits with 0 when an overflow could be hiding a regression beyond its allowance, or a metric that either group reports has fewer records than I asked for.
+7. `compare` never exits with 0 when an overflow could be hiding a regression beyond its allowance, or a metric that either group reports has fewer records left in either group than I asked for, whatever the warm-up.
 8. Giving a `.snap` file another such name in its folder never changes the report, unless that name is a link that leaves the folder.
 9. Wherever its input is cut, `pack` never stores part of a line.
 10. Tolerances never pass a regression that rounding can't explain, unless it's less than its allowance for all the true values.
@@ -27,8 +27,8 @@ With `--warm-up`, the rules about verdicts, passes and suggestions go by the rec
 - Neighboring 16-bit values differ, since the tie between them rounds to only one of them. So with no tolerance, a steady difference of one step counts, and so does ordinary noise that's larger than the rounding.
 - If a group has no records for a metric, that metric is indistinguishable, with no table and no line under it. The report says which group has none, and if the other has some, the exit code is 3 unless a metric is worse.
 - `compare --min-records N` takes a whole number from 1 up, which is 1 if it's left out. One from 2^63 up, which no count could reach, is a wrong command line. If a metric has records in both groups, but fewer than N in either, the first line under its table is `too few records: each group needs N`, with commas in N. Skipped records don't count toward N. The line changes no verdict, and makes the exit code 3 unless a metric is worse.
-- `--warm-up N` takes a whole number from 0 up, however large. In each file, `compare` and `suggest` leave out the first N records of each metric, or all of them if it has no more, and carry on as though those had never been written. They're still checked for damage, and an error's offset counts their bytes. A header further on doesn't start the count again, and records with an unknown id are no part of it.
-- A metric whose records are all left out, in both groups, has `no records`. Like one that was never reported, it doesn't keep the canary from passing, whatever `--min-records` is.
+- `--warm-up N` takes a whole number from 0 up, however large. In each file, `compare` and `suggest` leave out the first N records of each metric, or all of them if it has no more, and judge the rest as though those had never been written. They're still checked for damage, and an error's offset counts their bytes. A header further on doesn't start the count again, and records with an unknown id are no part of it.
+- A reported metric with no records left in either group has `no records after warm-up`, even if only one group reported it, and makes the exit code 3 unless a metric is worse. `suggest` gives a reported metric with no records left its four `too few machines` comments, and exits with 3. Losing a metric in only some of a group's files stops no pass.
 - With `--warm-up`, even 0, the report's last line is `records left out for warm-up: 3,600 baseline, 1,080 canary`. It comes after any count of ignored files. `suggest` prints no such line.
 - Records have no checksum, so damage that leaves possible numbers goes unnoticed. A record that's been zeroed counts as one with an unknown id. Skipped records don't in themselves change the exit code.
 - A value from 65,520 up is stored as infinity, which stands for "at least 65,520". Its group's mean then has no upper bound and is shown with `>=`. That mean can be found higher than the other group's, but never lower.

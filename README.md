@@ -60,7 +60,8 @@ N is a whole number from 0 up. The counts, the means, `--min-records` and the su
     records left out for warm-up: 3,600 baseline, 1,080 canary
 
 Know the limits:
-- **N counts records, not seconds.** 60 is a minute only if the metric has a record every second. If a rare metric loses all its records in both groups, it has `no records`, and the canary can pass without it.
+- **N counts records, not seconds.** 60 is a minute only if the metric has a record every second. If a rare metric loses all its records in both groups, it has `no records after warm-up`, and the canary doesn't pass. If it loses them all in `suggest`, it has `too few machines`.
+- **Losing a metric in only some files stops no pass.** A canary that failed and died within its first N records leaves none to judge, and the other machines can pass without it.
 - **A file that was joined from several has only one warm-up.** The count runs from the start of the file, and a header further on doesn't start it again. Keep each run in a file of its own.
 - **Give both commands the same N.** Otherwise the tolerances are measured on other records than those that they judge.
 
@@ -84,14 +85,14 @@ A measure's *allowance* is the amount plus that percentage of the baseline's tru
 - `overflow: can't judge tail latency (ms)`, if either group stored an infinity for it. A value from 65,520 up is stored so, and could have been any size.
 - Failing that, `rounding: can't judge tail latency (ms)`, if it would be worse with no tolerance.
 
-`canary suggest [--warm-up N] FOLDER` reads a folder as `compare` does, takes each file for one machine, and prints a file of tolerances. For each measure of each metric that has records, it takes the machines that have such records and stored no infinity for it. The amount is the least number of two significant digits that's above their *spread*, from the lowest bound on a machine's true mean to the highest. With fewer than five such machines, it prints a comment such as `# api median: too few machines`, which leaves that tolerance at 0.
+`canary suggest [--warm-up N] FOLDER` reads a folder as `compare` does, takes each file for one machine, and prints a file of tolerances. For each measure of each metric that has records, even left-out ones, it takes the machines that have such records and stored no infinity for it. The amount is the least number of two significant digits that's above their *spread*, from the lowest bound on a machine's true mean to the highest. With fewer than five such machines, it prints a comment such as `# api median: too few machines`, which leaves that tolerance at 0.
 
 | Exit code | Meaning |
 |-|-|
 | 0 | Packed, the canary passes, or every tolerance was suggested |
 | 1 | A metric is worse |
 | 2 | A wrong command line, bad input, or a failure to read or write |
-| 3 | No metric is worse, but the evidence is missing: a metric has records in only one group or a line under its table, or none has any records. From `suggest`: a measure has too few machines, or there are no records |
+| 3 | No metric is worse, but the evidence is missing: a metric has records in only one group, none after the warm-up or a line under its table, or none has any records. From `suggest`: a measure has too few machines, or there are no records |
 
 ## The format
 A file starts with the 10 bytes `CANARY v1\n`, which may come again between records, so files can be joined or appended to. A header in the middle of a record shows that the record was cut short, and is an error. A record is five little-endian 16-bit fields: the metric's id, and then its four measures, in the order above, as IEEE 754 half floats. There's no checksum.
@@ -103,7 +104,7 @@ For one line or one file:
 - **Rounding.** For a line that `pack` accepts, the record has the metric that it names, and a nearest 16-bit value to each number, once that's read as a 64-bit float. The rounding function sends a tie to the even value. But at a tie `pack` lets the decimal's digits decide, so its ties are only tested. So is storing a number that's too large for a 64-bit float as infinity.
 - **Records.** Such a record reads back as it was written. An unknown id is always recognized as unknown, apart from 0x4143 ("CA"), which is reserved for headers. A record with a known id is refused exactly when it has a NaN, a minus sign or an error rate above 1. No 10 bytes crash the decoder.
 - **Files.** If a file can be read, and doesn't change meanwhile, it's refused exactly when it's damaged: it doesn't start with the header, is cut in the middle of a record or a header, or has another version's header or a refused record. Then there's no report. Otherwise each of its records counts once in the file's totals, unless a warm-up leaves it out.
-- **Warm-up.** Each metric loses just its first N records in a file, or all if it has no more, and the file's count of left-out records is exact. No record with an unknown id is lost. The same records remain, whatever measurements the left-out ones hold.
+- **Warm-up.** Each metric loses just its first N records in a file, or all if it has no more, and the file's count of left-out records is exact. A metric that loses them all is still known to be in the file. No record with an unknown id is lost. The same records remain, whatever measurements the left-out ones hold.
 
 The rest is proved of the records that reach a group's totals. **That each file in the folder gets there, and just once, is only tested.** It can fail if files are replaced during a run, and a worse canary can then pass (see REVIEWS.md). Reading the tolerances and printing the answers are only tested too.
 - **Bounds.** A group's bounds on a measure allow every total that its records' true values could have had, and no other. A true value is taken to be at least 0, and a true error rate at most 1.
@@ -111,7 +112,7 @@ The rest is proved of the records that reach a group's totals. **That each file 
 - **Unknown ids.** Records with an unknown id are counted exactly, and change no verdict.
 - **The outcome.** The canary is worse exactly when some metric is. Otherwise it passes exactly when all of these hold. So a loss that rounding could explain doesn't stop a pass, even if it might be beyond its allowance.
   - Some metric has records.
-  - If either group has records of a metric, both have as many as `--min-records` asks for.
+  - If either group has records of a metric, even left-out ones, both have as many left as `--min-records` asks for.
   - A measure is cleared if it would be worse with no tolerance, or if either group stored an infinity for it.
 - **Raising tolerances.** A canary that passed still passes if no measure's percentage or amount is lower than before.
 - **Suggestions.** A suggested amount is large enough for the machines that went into it: with it as the tolerance, any two groups of them are indistinguishable on that measure, and it's cleared. That the right machines go into it, and that it's no larger than it need be, is only tested.
@@ -120,7 +121,7 @@ Apart from the decoder's, these proofs are about runs that finish. They don't ru
 
 ## What's only tested
 - Reading lines, accepting the valid ones, refusing the others and writing the records. Drawn input is cut at every byte. The decimals at and beside every tie are tried, and the built program is compared with Python's half floats.
-- Finding a folder's files, and putting their records together. Adding one file's totals and left-out count to another's is proved, but not that the loop over the files does so once for each, whatever its names. That's tried with drawn links.
+- Finding a folder's files, and putting their records together. Adding one file's totals, left-out count and left-out metrics to another's is proved, but not that the loop over the files does so once for each, whatever its names. That's tried with drawn links.
 - Reading a file of tolerances, and choosing each measure's line. The proofs start from the percentage and the amount that were chosen. The built program is compared with Python's exact fractions, on amounts at the very edge of a change.
 - `suggest` as a whole: which machines count, that an amount is the least one, its text, and the exit code. Drawn machines are checked against Python, and then split into two groups in every way and compared.
 - The report: its words, its counts, that it shows each metric once with its own verdict, and the means and ranges in its tables. Along with the exit code, all that is compared with a plain version in exact fractions, on drawn records, tolerances and warm-ups. The built program's verdicts are compared with Python's too.

@@ -2,15 +2,27 @@
 import cores
 import io
 import system
+import ./metrics { Metric }
 import ./record
 import ./tally { Tally }
-import ./warm_up { WarmUp, remaining, remaining_joins }
+import ./warm_up { WarmUp, count_that_remains, record_count, remaining, remaining_joins }
 
 pub const extension = ".snap"
 
 // `ignored_count` is how many of the folder's entries aren't named as record files, and
 // `left_out_count` is how many records aren't in the tally because they came from a warm-up.
-pub data Group { tally: Tally, ignored_count: Int, left_out_count: Int }
+// `left_out_metrics` are the metrics of those records.
+pub data Group {
+  tally: Tally,
+  ignored_count: Int,
+  left_out_count: Int,
+  left_out_metrics: Set<Metric>,
+}
+
+// Whether any file has a record of the metric, even one that was left out.
+pub fn Group.reports(self, metric: Metric) -> Bool {
+  @tally.totals(metric).count() > 0 or @left_out_metrics.has(metric)
+}
 
 pub type BadFile { name: Text, offset: Int, problem: Text }
 
@@ -57,27 +69,43 @@ pub fn read_machines<S: Owned>(
     (edit sum, file) => if sum.0.add(file) { add(edit sum.1, file.tally) },
   )
 
-  ignored_count = names.size - files.size
-  (Group { tally: total.tally, ignored_count, left_out_count: total.left_out_count }, machines)
+  group = Group {
+    tally: total.tally,
+    ignored_count: names.size - files.size,
+    left_out_count: total.left_out_count,
+    left_out_metrics: total.left_out_metrics,
+  }
+
+  (group, machines)
 }
 
 // This is the same under all of a file's names, and differs for a copy.
 type FileId { device: Int, inode: Int }
 
-type FileTally { id: FileId, tally: Tally, left_out_count: Int }
+type FileTally { id: FileId, tally: Tally, left_out_count: Int, left_out_metrics: List<Metric> }
 
 // The records of some files, each of which counts once, however often it's added.
-type DistinctFiles { ids: Set<FileId> = Set(), tally: Tally = Tally.new(), left_out_count: Int = 0 }
+type DistinctFiles {
+  ids: Set<FileId> = Set(),
+  tally: Tally = Tally.new(),
+  left_out_count: Int = 0,
+  left_out_metrics: Set<Metric> = Set(),
+}
 
 // Returns whether the file is new.
 fn DistinctFiles.add(edit self, file: FileTally) -> Bool {
   // A file's left-out records are counted just when its other records are added.
   claim @tally.entries == old @tally.entries + if result { file.tally.entries } else { [] }
   claim @left_out_count == old @left_out_count + if result { file.left_out_count } else { 0 }
+  claim every metric: Metric {
+    @left_out_metrics.has(metric)
+      == ((old @left_out_metrics).has(metric) or (result and file.left_out_metrics.has(metric)))
+  }
 
   if not @ids.add(file.id) { return false }
   @tally.add(file.tally)
   @left_out_count += file.left_out_count
+  @left_out_metrics.extend(file.left_out_metrics)
   true
 }
 
@@ -110,6 +138,14 @@ fn read_file(path: Path, warm_up_length: Size) -> FileTally {
             and result.tally.entries == remaining([], record.entries(contents), warm_up_length)
             and result.left_out_count == record.entries(contents).size - result.tally.entries.size
         }
+    }
+  }
+
+  // Whatever the warm-up, the result shows just the metrics that the file has records of.
+  claim every contents: List<u8>, metric: Metric {
+    if succeeds and io.holds(path.display(), contents) {
+      (result.tally.totals(metric).count() > 0 or result.left_out_metrics.has(metric))
+        == (record_count(record.entries(contents), metric) > 0)
     }
   }
 
@@ -188,6 +224,17 @@ fn read_file(path: Path, warm_up_length: Size) -> FileTally {
     fail BadFile { name: input.name, offset: input.position(), problem: "an incomplete record" }
   }
 
+  prove every metric: Metric {
+    total.totals(metric).count() == max(record_count(warm_up.seen, metric) - warm_up_length, 0)
+  } by {
+    count_that_remains(warm_up.seen, warm_up_length, metric)
+  }
+
   id = FileId { device: stat.device, inode: stat.inode }
-  FileTally { id, tally: total, left_out_count: warm_up.left_out_count }
+  FileTally {
+    id,
+    tally: total,
+    left_out_count: warm_up.left_out_count,
+    left_out_metrics: warm_up.left_out_metrics(),
+  }
 }

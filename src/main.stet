@@ -132,8 +132,7 @@ fn compare(
       any group.read_folder(second, _) returned canary {
         first == baseline_folder
           and second == canary_folder
-          and result
-            == report.outcome(baseline.tally, canary.tally, min_records, tolerances).exit_code
+          and result == report.outcome(baseline, canary, min_records, tolerances).exit_code
       }
     }
   }
@@ -143,7 +142,7 @@ fn compare(
   io.write_stdout(
     report.text(baseline, canary, min_records, tolerances, warm_up_length is not none)
   )
-  report.outcome(baseline.tally, canary.tally, min_records, tolerances).exit_code
+  report.outcome(baseline, canary, min_records, tolerances).exit_code
 }
 
 fn suggest(folder: Path, warm_up_length: Size) -> u8 {
@@ -158,7 +157,7 @@ fn suggest(folder: Path, warm_up_length: Size) -> u8 {
     Spreads.new(),
     (edit sum, machine) => sum.add(machine),
   )
-  found = spreads.suggestion(machines.tally)
+  found = spreads.suggestion(machines)
   io.write_stdout(found.text)
 
   // The file has no line for this count, and a skipped record mustn't go unnoticed.

@@ -978,6 +978,12 @@ test "damage is refused at the same byte, whether or not it's in a warm-up" with
   })
 }
 
+fn too_few_machines(metric: Str) -> Text {
+  ["median", "tail", "errors", "throughput"]
+    .map(word => "# {metric} {word}: too few machines\n")
+    .join("")
+}
+
 test "a warm-up is a whole number from 0 up, however large" with scenarios {
   with_tool(() => {
     expect compare_files(packed(warm_api), packed(warm_api)).exit_code == 0
@@ -990,9 +996,11 @@ test "a warm-up is a whole number from 0 up, however large" with scenarios {
 
     for word in ["1", "+1", "007", "9223372036854775808", "9".repeat(40)] {
       result = run_command("compare old new --warm-up {word}")
-      expect result.exit_code == 3 and result.stdout.count("(no records)") == 6
+      expect result.exit_code == 3 and result.stdout.count("(no records)") == 5
+      expect headings(result.stdout)[1] == "api: indistinguishable (no records after warm-up)"
       expect result.stdout.ends_with("left out for warm-up: 1 baseline, 1 canary\n")
-      expect run_command("suggest old --warm-up {word}") == CommandResult { exit_code: 3 }
+      expect run_command("suggest old --warm-up {word}")
+        == CommandResult { exit_code: 3, stdout: too_few_machines("api") }
     }
   })
 }
@@ -1036,13 +1044,15 @@ fn redraw_warm_up(edit rng: Rng, rows: [Row], length: Int) -> List<Row> {
   redrawn
 }
 
-test "however slow a warm-up was, it's as though it had never been written" (seed: u64)
-    with scenarios {
+test "a warm-up, however slow, only shows if it took all of a metric" (seed: u64) with scenarios {
   var rng = random.new(seed)
   (length, centers) = (rng.below(4), List.filled_by(4, _ => draw_bits(edit rng)))
   with_tool(() => {
+    var all_rows = List<Row>(), kept_rows = List<Row>()
     for machine in 0..6 {
       rows = draw_folder(edit rng, [2, 2, 3, 7], centers).rows
+      all_rows.extend(rows)
+      kept_rows.extend(model.remaining(rows, length))
       for (folder, written) in [
         ("whole", rows),
         ("slow", redraw_warm_up(edit rng, rows, length)),
@@ -1052,15 +1062,29 @@ test "however slow a warm-up was, it's as though it had never been written" (see
       }
     }
 
-    suggested = run_command("suggest cut")
+    // Otherwise it's as though its records had never been written.
+    var suggested = run_command("suggest cut"), cut = run_command("compare cut cut")
+    for (id, name) in [(2, "api"), (3, "login")] {
+      if all_rows.any(row => row.id == id) and not kept_rows.any(row => row.id == id) {
+        comments = too_few_machines(name)
+        suggested.stdout = if id == 2 {
+          comments + suggested.stdout
+        } else {
+          suggested.stdout + comments
+        }
+
+        heading = "{name}: indistinguishable (no records"
+        cut.stdout = cut.stdout.replace(heading, "{heading} after warm-up")
+        (suggested.exit_code, cut.exit_code) = (3, 3)
+      }
+    }
+
     expect run_command("suggest --warm-up {length} whole") == suggested
     expect run_command("suggest --warm-up {length} slow") == suggested
 
     compared = run_command("compare --warm-up {length} whole whole")
     expect run_command("compare --warm-up {length} whole slow") == compared
     expect run_command("compare --warm-up {length} slow whole") == compared
-
-    cut = run_command("compare cut cut")
     expect compared.stdout.starts_with(cut.stdout) and compared.exit_code == cut.exit_code
   })
 }

@@ -18,35 +18,42 @@ pub table Outcome  | exit_code: u8 {
 }
 
 pub fn outcome(
-  baseline: Tally,
-  canary: Tally,
+  baseline: Group,
+  canary: Group,
   min_records: MinRecords,
   tolerances: Tolerances,
 ) -> Outcome {
   claim (result is :some_worse) == any metric: Metric {
-    verdict.of_metric(metric, baseline, canary, tolerances) is :worse
+    verdict.of_metric(metric, baseline.tally, canary.tally, tolerances) is :worse
   }
 
-  // The canary never passes while it's silent about a metric that the baseline reports.
+  // The canary never passes while it's silent about a metric that the baseline reports, or that a
+  // warm-up took records from.
   claim if result is :none_worse {
     every metric: Metric {
-      if baseline.totals(metric).count() > 0 { canary.totals(metric).count() > 0 }
+      if baseline.tally.totals(metric).count() > 0
+          or baseline.left_out_metrics.has(metric)
+          or canary.left_out_metrics.has(metric) {
+        canary.tally.totals(metric).count() > 0
+      }
     }
   }
 
   // It passes exactly when nothing is worse, there are some records, and no evidence is missing.
   claim (result is :none_worse)
     == (result is not :some_worse
-      and (any metric: Metric { baseline.totals(metric).count() > 0 })
+      and (any metric: Metric { baseline.tally.totals(metric).count() > 0 })
       and every metric: Metric {
         lacks_nothing(metric, baseline, canary, min_records, tolerances)
       })
 
-  if Metric.all.any(it => verdict.of_metric(it, baseline, canary, tolerances) is :worse) {
+  if Metric.all.any(
+    it => verdict.of_metric(it, baseline.tally, canary.tally, tolerances) is :worse
+  ) {
     return :some_worse
   }
 
-  if Metric.all.any(it => baseline.totals(it).count() > 0)
+  if Metric.all.any(it => baseline.tally.totals(it).count() > 0)
       and Metric.all.all(it => has_evidence(it, baseline, canary, min_records, tolerances)) {
     :none_worse
   } else {
@@ -59,29 +66,36 @@ pub fn outcome(
 pub proof fn a_pass_hides_no_regression(
   metric: Metric,
   measure: Measure,
-  baseline: Tally,
-  canary: Tally,
+  baseline: Group,
+  canary: Group,
   min_records: MinRecords,
   tolerances: Tolerances,
 ) {
   require outcome(baseline, canary, min_records, tolerances) is :none_worse
-  require verdict.is_sure(:loss_is_more, metric, measure, baseline, canary, Tolerance.zero())
-    or record.column(baseline.entries, metric, Int(measure)).has(rounding.overflow)
-    or record.column(canary.entries, metric, Int(measure)).has(rounding.overflow)
+  require verdict.is_sure(
+    :loss_is_more,
+    metric,
+    measure,
+    baseline.tally,
+    canary.tally,
+    Tolerance.zero(),
+  )
+    or record.column(baseline.tally.entries, metric, Int(measure)).has(rounding.overflow)
+    or record.column(canary.tally.entries, metric, Int(measure)).has(rounding.overflow)
 
   claim verdict.is_sure(
     :loss_is_less,
     metric,
     measure,
-    baseline,
-    canary,
+    baseline.tally,
+    canary.tally,
     tolerances.get(metric, measure),
   )
 }
 
 pub proof fn raising_never_fails_a_pass(
-  baseline: Tally,
-  canary: Tally,
+  baseline: Group,
+  canary: Group,
   min_records: MinRecords,
   lower: Tolerances,
   higher: Tolerances,
@@ -98,56 +112,67 @@ pub proof fn raising_never_fails_a_pass(
       :loss_is_more,
       metric,
       measure,
-      baseline,
-      canary,
+      baseline.tally,
+      canary.tally,
       higher.get(metric, measure),
     )
-      and verdict.doubt_from_records(metric, measure, baseline, canary, higher.get(metric, measure))
-        is none
+      and verdict.doubt_from_records(
+        metric,
+        measure,
+        baseline.tally,
+        canary.tally,
+        higher.get(metric, measure),
+      ) is none
   } by {
-    prove verdict.of_metric(metric, baseline, canary, lower) is not :worse
+    prove verdict.of_metric(metric, baseline.tally, canary.tally, lower) is not :worse
     prove lacks_nothing(metric, baseline, canary, min_records, lower)
     verdict.raising_is_lenient(
       metric,
       measure,
-      baseline,
-      canary,
+      baseline.tally,
+      canary.tally,
       lower.get(metric, measure),
       higher.get(metric, measure),
     )
   }
 }
 
-// If either group reports the metric, both have as many records of it as were asked for. And no
-// measure is in doubt.
+// If either group has records of the metric, even left-out ones, both have as many left as were
+// asked for. And no measure is in doubt.
 spec fn lacks_nothing(
   metric: Metric,
-  baseline: Tally,
-  canary: Tally,
+  baseline: Group,
+  canary: Group,
   min_records: Int,
   tolerances: Tolerances,
 ) -> Bool {
-  (before, after) = (baseline.totals(metric).count(), canary.totals(metric).count())
-  (if before > 0 or after > 0 { before >= min_records and after >= min_records })
+  (before, after) = (baseline.tally.totals(metric).count(), canary.tally.totals(metric).count())
+  is_left_out = baseline.left_out_metrics.has(metric) or canary.left_out_metrics.has(metric)
+  (if before > 0 or after > 0 or is_left_out { before >= min_records and after >= min_records })
     and every measure: Measure {
-      verdict.doubt_from_records(metric, measure, baseline, canary, tolerances.get(metric, measure))
-        is none
+      verdict.doubt_from_records(
+        metric,
+        measure,
+        baseline.tally,
+        canary.tally,
+        tolerances.get(metric, measure),
+      ) is none
     }
 }
 
 fn has_evidence(
   metric: Metric,
-  baseline: Tally,
-  canary: Tally,
+  baseline: Group,
+  canary: Group,
   min_records: MinRecords,
   tolerances: Tolerances,
 ) -> Bool {
   claim result == lacks_nothing(metric, baseline, canary, min_records, tolerances)
 
-  match (baseline.totals(metric).count(), canary.totals(metric).count()) {
-    (0, 0) => true
+  match (baseline.tally.totals(metric).count(), canary.tally.totals(metric).count()) {
+    (0, 0) => not (baseline.reports(metric) or canary.reports(metric))
     (0, _) | (_, 0) => false  // A canary that has stopped reporting mustn't pass for a healthy one.
-    else => doubts(metric, baseline, canary, min_records, tolerances).is_empty()
+    else => doubts(metric, baseline.tally, canary.tally, min_records, tolerances).is_empty()
   }
 }
 
@@ -189,7 +214,7 @@ pub fn text(
   var output = ""
   for metric in Metric.all {
     (before, after) = (baseline.tally.totals(metric), canary.tally.totals(metric))
-    output.add(heading(metric, baseline.tally, canary.tally, tolerances))
+    output.add(heading(metric, baseline, canary, tolerances))
     if before.count() > 0 and after.count() > 0 {
       for line in details(metric, before, after, tolerances).lines() { output.add("  {line}\n") }
       for line in doubts(metric, baseline.tally, canary.tally, min_records, tolerances) {
@@ -219,15 +244,17 @@ fn left_out_line(baseline: Int, canary: Int) -> Text {
   "records left out for warm-up: {counts(baseline, canary)}\n"
 }
 
-fn heading(metric: Metric, baseline: Tally, canary: Tally, tolerances: Tolerances) -> Text {
-  records = match (baseline.totals(metric).count(), canary.totals(metric).count()) {
+fn heading(metric: Metric, baseline: Group, canary: Group, tolerances: Tolerances) -> Text {
+  records = match (baseline.tally.totals(metric).count(), canary.tally.totals(metric).count()) {
+    (0, 0) if baseline.reports(metric) or canary.reports(metric) => "no records after warm-up"
     (0, 0) => "no records"
     (0, _) => "no baseline records"
     (_, 0) => "no canary records"
     (before, after) => "records: {counts(before, after)}"
   }
 
-  "{metric.name}: {verdict.of_metric(metric, baseline, canary, tolerances).name} ({records})\n"
+  found = verdict.of_metric(metric, baseline.tally, canary.tally, tolerances)
+  "{metric.name}: {found.name} ({records})\n"
 }
 
 // Returns a table with a row for each measure.

@@ -1,4 +1,5 @@
 // What `suggest` prints: a file of tolerances for machines that run one release.
+import ./group { Group }
 import ./metrics { Measure, Metric }
 import ./spread { Spread }
 import ./tally { Tally }
@@ -17,12 +18,11 @@ pub fn Spreads.add(edit self, machine: Tally) {
   }
 }
 
-// It's complete if some metric has records, and each of their measures has a tolerance.
+// It's complete if some metric is reported, and each of their measures has a tolerance.
 pub data Suggestion { text: Text, is_complete: Bool }
 
-// `total` has the records of all the machines.
-pub fn Spreads.suggestion(self, total: Tally) -> Suggestion {
-  reported = Metric.all.filter(metric => total.totals(metric).count() > 0)
+pub fn Spreads.suggestion(self, machines: Group) -> Suggestion {
+  reported = Metric.all.filter(metric => machines.reports(metric))
   var text = "", is_complete = not reported.is_empty()
   for metric in reported {
     for measure in Measure.all {

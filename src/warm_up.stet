@@ -2,7 +2,7 @@
 import ./metrics { Metric }
 import ./record { Entry }
 
-spec fn record_count(found: [Entry], metric: Metric) -> Int {
+pub spec fn record_count(found: [Entry], metric: Metric) -> Int {
   found.count(entry => entry is :known(it) and it.metric == metric)
 }
 
@@ -35,7 +35,7 @@ pub proof fn remaining_joins(earlier: [Entry], first: [Entry], second: [Entry], 
 pub type WarmUp {
   to_go: [Size; Metric.all.size],
   pub readonly left_out_count: Int = 0,
-  pub readonly length: ProofOnly<Size>,
+  pub readonly length: Size,
   pub readonly seen: ProofOnly<List<Entry>> = proof_only([]),  // the file's entries so far
 }
   claim every metric: Metric {
@@ -56,7 +56,7 @@ pub spec fn WarmUp.is_past(self, before: WarmUp, taken: [Entry]) -> Bool {
 pub fn WarmUp.new(length: Size) -> WarmUp {
   claim result.length == length and result.seen == []
 
-  WarmUp { to_go: [length; Metric.all.size], length: proof_only(length) }
+  WarmUp { to_go: [length; Metric.all.size], length }
 }
 
 // Takes the file's next entry, and returns whether it's left out.
@@ -72,6 +72,15 @@ pub inline fn WarmUp.leaves_out(edit self, entry: Entry) -> Bool {
   true
 }
 
+// Returns the metrics that have had a record left out.
+pub fn WarmUp.left_out_metrics(self) -> List<Metric> {
+  claim every metric: Metric {
+    result.has(metric) == (@length > 0 and record_count(@seen, metric) > 0)
+  }
+
+  Metric.all.filter(metric => @to_go[Int(metric)] < @length)
+}
+
 // Each metric loses just its first `length` records, or all if it has no more. So a regression that
 // comes after them is never cut off.
 pub proof fn only_the_first_are_lost(found: [Entry], length: Size, metric: Metric, index: Int) {
@@ -82,6 +91,13 @@ pub proof fn only_the_first_are_lost(found: [Entry], length: Size, metric: Metri
   if found.size > 0 {
     only_the_first_are_lost(found[..found.size - 1], length, metric, index)
   }
+}
+
+pub proof fn count_that_remains(found: [Entry], length: Size, metric: Metric) {
+  claim record_count(remaining([], found, length), metric)
+    == max(record_count(found, metric) - length, 0)
+
+  if found.size > 0 { count_that_remains(found[..found.size - 1], length, metric) }
 }
 
 pub proof fn unknown_records_remain(found: [Entry], length: Int) {

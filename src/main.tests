@@ -1,6 +1,7 @@
 // These tests run the real main on a simulated machine.
 import file_details
 import random { Rng }
+import sim
 import server/scenarios { CommandResult, run_command, write_file }
 import ./model { Row }
 import ./model_report { Folder, Limit }
@@ -1386,5 +1387,74 @@ test "whatever the warm-up, each metric that's in any file needs its records" (s
     suggested = run_command("suggest --warm-up {length} old").stdout
     expect suggested.lines().size == 4 * in_baseline.size
     for metric in in_baseline { expect suggested.count("{metric} ") == 4 }
+  })
+}
+
+// More file operations than a command makes on the small folders of these tests.
+const last_operation = 80
+
+// Runs the command, and makes the change just before one of its file operations, or else after it.
+fn run_during(command: Str, operation: Int, change: concurrent fn()) -> CommandResult {
+  (result, changed) =
+    sim.pause_at_file_operation(operation, 1m, () => run_command(command), _ => change())
+  if operation == last_operation { expect changed is none }
+  if changed is none { change() }
+  result
+}
+
+fn is_refusal_of_new(result: CommandResult) -> Bool {
+  result.exit_code == 2
+    and result.stdout == ""
+    and result.stderr.replace("\"", "").starts_with("canary: new")
+}
+
+// The only machine that's worse is new/z.snap.
+fn write_bad_canary() {
+  for name in ["old/a", "new/a", "new/b", "new/c", "new/d"] {
+    write_file("{name}.snap", packed(steady_api))
+  }
+
+  write_file("new/z.snap", packed("api 900 9000 1 32\n".repeat(2)))
+}
+
+// Replaces the file with a copy, as a job that syncs a folder does.
+fn refresh(path: Path) {
+  io.copy_file(path, "copy")
+  io.rename("copy", path)
+}
+
+// The change leaves the folder with the records that it had.
+fn check_same_or_refused(operation: Int, change: concurrent fn()) {
+  command = each("compare old new", "suggest new")
+  expected = run_command(command)
+  result = run_during(command, operation, change)
+  expect result == expected or is_refusal_of_new(result)
+}
+
+test "a file that's replaced during a run isn't dropped" with scenarios {
+  with_tool(() => {
+    write_bad_canary()
+    check_same_or_refused(each(1..=last_operation), () => {
+      refresh("new/a.snap")
+      refresh("new/z.snap")
+    })
+  })
+}
+
+test "a linked file that's replaced during a run doesn't count twice" with scenarios {
+  with_tool(() => {
+    write_bad_canary()
+    file_details.make_symlink("a.snap", "new/latest.snap")
+    check_same_or_refused(each(1..=last_operation), () => refresh("new/a.snap"))
+  })
+}
+
+test "a file that's rotated during a run isn't dropped" with scenarios {
+  with_tool(() => {
+    write_bad_canary()
+    check_same_or_refused(each(1..=last_operation), () => {
+      io.rename("new/z.snap", "new/z.1.snap")
+      write_file("new/z.snap", packed(""))
+    })
   })
 }

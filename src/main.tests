@@ -1458,3 +1458,102 @@ test "a file that's rotated during a run isn't dropped" with scenarios {
     })
   })
 }
+
+// Each machine has its own power of 2 of records, so a group's count shows which were read.
+fn machine_file(number: Int) -> List<u8> {
+  packed("api {20 + number} 80 0 32\n".repeat(1 << number))
+}
+
+// Writes five machines and some links to new/, and spare machines to aside/.
+fn write_changing_folder(edit rng: Rng) {
+  write_file("old/a.snap", machine_file(0))
+  for number in 0..5 { write_file("new/{number}.snap", machine_file(number)) }
+  for number in 5..9 { write_file("aside/{number}", machine_file(number)) }
+  write_file("new/notes.txt", "not records")
+  add_links(edit rng, "new")
+}
+
+fn draw_name(edit rng: Rng) -> Text {
+  names = io.list_names("new").filter(name => name.ends_with(".snap"))
+  names[rng.below(names.size)]
+}
+
+// Adds or removes a .snap name, or gives it to another file.
+fn change_a_name(edit rng: Rng, step: Int) {
+  path: Path = "new/{draw_name(edit rng)}"
+  other: Path = "new/{draw_name(edit rng)}"
+  free: Path = "new/{rng.below(5)}+{step}.snap"
+  spare: Path = "aside/{5 + step}"
+  match rng.below(8) {
+    0 => if io.exists(path) { refresh(path) }
+    1 => io.rename(spare, path)
+    2 => io.rename(spare, free)
+    3 => io.remove(path)
+    4 => io.rename(path, other)
+    5 => io.rename(path, free)
+    6 => {
+      io.rename(path, free)
+      io.rename(spare, path)
+    }
+    else => swap_names(path, other)
+  }
+}
+
+fn swap_names(first: Path, second: Path) {
+  if first.display() == second.display() { return }
+  io.rename(first, "new/swapped.snap")
+  io.rename(second, first)
+  io.rename("new/swapped.snap", second)
+}
+
+fn draw_command(edit rng: Rng) -> Str {
+  ["compare old new", "compare new old", "suggest new"][rng.below(3)]
+}
+
+// Favors the early ones, since most runs end well before the last.
+fn draw_operation(edit rng: Rng) -> Int { 1 + rng.below(1 + rng.below(last_operation)) }
+
+test "however names change, the answer is for the folder at one moment, or it's refused" (seed: u64)
+    with scenarios {
+  var rng = random.new(seed)
+  with_tool(() => {
+    write_changing_folder(edit rng)
+    (command, steps) = (draw_command(edit rng), 1 + rng.below(4))
+
+    // This disk keeps no creation times, so nothing tells a file from one that had its name and its
+    // inode number. That takes three steps, so then the old files keep their numbers. See
+    // test/changes.py for a disk that has those times.
+    if steps >= 3 {
+      for number in 0..5 {
+        file_details.make_hard_link("new/{number}.snap", "aside/{number}")
+      }
+    }
+
+    before = run_command(command)
+    result = run_during(command, draw_operation(edit rng), () => {
+      var changes = random.new(seed +% 1)
+      for step in 0..steps { change_a_name(edit changes, step) }
+    })
+
+    expect result == before or result == run_command(command) or is_refusal_of_new(result)
+  })
+}
+
+test "appending to a file, or changing a name that's ignored, is never refused" (seed: u64)
+    with scenarios {
+  var rng = random.new(seed)
+  with_tool(() => {
+    write_changing_folder(edit rng)
+    (command, name, kind) = (draw_command(edit rng), draw_name(edit rng), rng.below(5))
+    before = run_command(command)
+    result = run_during(command, draw_operation(edit rng), () => match kind {
+      0 => file_details.append("new/{name}", machine_file(5), 0o644)
+      1 => write_file("new/{name}.part", machine_file(5))
+      2 => file_details.make_hard_link("new/0.snap", "new/0.snap.old")
+      3 => io.rename("new/notes.txt", "new/notes.old")
+      else => io.remove("new/notes.txt")
+    })
+
+    expect result.exit_code != 2 and (result == before or result == run_command(command))
+  })
+}

@@ -1,6 +1,9 @@
 #!/usr/bin/env python3
 """Changes a folder on a real disk, which reuses inode numbers, while the built program reads it."""
+import itertools
 import os
+import random
+import resource
 import shutil
 import signal
 import struct
@@ -83,3 +86,49 @@ for command in COMMANDS:
         expected = finish(start(command))
         result = run_paused(command, change)
         assert result == expected or is_refusal(result), (command, change.__name__, result)
+
+
+def run_during(command, change, count):
+    """Yields the results of some runs, while the change is made over and over."""
+    for _ in range(count):
+        process = start(command)
+        while process.poll() is None:
+            change()
+        yield finish(process)
+
+
+def rename_and_back():
+    """A listing can miss both names."""
+    for here, there in itertools.pairwise(["z", "y", "x", "w", "z"]):
+        os.rename(f"new/{here}.snap", f"new/{there}.snap")
+
+
+def refresh_at_random():
+    name = random.choice(["new/a.snap", "new/c0.snap", "new/z.snap"])
+    shutil.copy(name, "tmp")
+    os.rename("tmp", name)
+
+
+for command in COMMANDS:
+    for change in [rename_and_back, refresh_at_random]:
+        write_folders(3000)
+        expected = finish(start(command))
+        for result in run_during(command, change, 50):
+            assert result == expected or is_refusal(result), (command, change.__name__, result)
+
+
+def append_and_take_notes():
+    if os.path.getsize("new/a.snap") < 4000:  # A write that spans two pages can be seen in part.
+        write("new/a.snap", HEADER, "ab")
+        time.sleep(0.005)
+    os.rename("new/notes", "new/notes.old")
+    os.rename("new/notes.old", "new/notes")
+
+
+# These changes are never refused, even with far more files than can be open at once.
+resource.setrlimit(resource.RLIMIT_NOFILE, (256, 256))
+write_folders(99_998)
+write("new/notes", b"")
+for result in run_during(COMMANDS[0], append_and_take_notes, 1):
+    assert result[0] == 1 and "api: worse (records: 1 baseline, 100,999 canary)" in result[1], result
+assert list(run_during(COMMANDS[1], append_and_take_notes, 1)) == [finish(start(COMMANDS[1]))]

@@ -20,6 +20,7 @@ With `--warm-up`, the rules about verdicts, passes and suggestions go by the rec
 12. If `suggest` exits with 0 and nothing overflowed, its tolerances call nothing worse or better, however I split those machines into two groups.
 13. However slow a machine was in the records that `--warm-up` leaves out, the report and the suggestions are the same.
 14. The report's count of left-out records is exactly the number that were left out.
+15. Replacing or renaming `.snap` files during a run never silently drops a machine or counts one twice, within the limits that README.md gives.
 
 ## Other rules
 - A metric is a part of the service that's watched, from a built-in list, and its four numbers are its *measures*. A metric is worse if any measure is worse, even if another is better.
@@ -40,6 +41,7 @@ With `--warm-up`, the rules about verdicts, passes and suggestions go by the rec
 - The report's numbers are rounded to five digits, and the verdicts aren't. A true change that's shown as starting at 0 is a difference if it can't be exactly 0.
 - `pack` rounds the decimal as it's written, once. It skips blank lines. It stops at a bad line, such as one with an unknown metric's name, and keeps the records before it. A last line with no newline is a bad line unless it's blank, and its error says "no newline" whatever else is wrong with it. It checks a number's range as a 64-bit float, so `-1e-999` counts as 0.
 - `compare` reads a file as far as it went when it was opened. If an agent was writing just then, that can be inside a record, which is an error.
+- If a `.snap` name is added, removed or given to another file during a run, `compare` and `suggest` answer for the files that the folder had at one moment, or else exit with 2, no output and an error that names the folder or the file. A change to the baseline is refused even while the canary is being read. A `.snap` link is given to another file if what it leads to is replaced, whatever that's called. Appending to a file is never refused as a change, and nor is a change to any other name. The count of ignored files is from when the folder was first listed.
 - `compare` doesn't look in subfolders. It counts the files and folders that don't end in `.snap` as ignored, and a folder that does is an error.
 - A `.snap` file that doesn't start with the header, even an empty one, is an error. So is the header of another version anywhere in it, and the id 0x4143 ("CA") is reserved for headers. So is the text `CANARY v`, even among the bytes of records with unknown ids.
 - Within one folder, a file counts once, with its skipped and left-out records, however many `.snap` names lead to it by symbolic or hard links. The extra names aren't counted as ignored. Copies are separate files, and a file that's in both folders counts once in each.

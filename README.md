@@ -65,6 +65,18 @@ Know the limits:
 - **A file that was joined from several has only one warm-up.** The count runs from the start of the file, and a header further on doesn't start it again. Keep each run in a file of its own.
 - **Give both commands the same N.** Otherwise the tolerances are measured on other records than those that they judge.
 
+## Folders that change during a run
+Agents may go on appending to their files, and names that don't end in `.snap` may come and go. But if a `.snap` name is added, removed or given to another file, as when a file is rotated or synced, you get either the answer for the files that the folder had at one moment, or exit code 2 and no output. Then run it again:
+
+    canary: new: a .snap file was added, removed or replaced while the folder was being read
+
+Once all the files are read, each folder is looked at again, to see that it has the same names for the same files. If any name in it changed during that look, it's repeated, up to 12 times. A folder of 100,000 small files takes about 0.8 s, or 5 s if its ignored names never stop changing.
+
+Know the limits:
+- **A file that's rewritten in place is still the same file.** If it's emptied or overwritten, as `cp` does to a file that exists, you get whatever it held as it was read. Write a copy, and rename it into place.
+- **A file that keeps moving to and fro could be missed.** It would have to fool the reading and every look in the same way, which is very unlikely if it's renamed within its folder. But it need fool only one look if the folder's time of change doesn't show the moves, as when they're within one tick of the disk's clock, on a network disk that caches its answers, or in a subfolder that a link leads to. The same goes for a file that keeps moving between the two folders.
+- **Files are told apart by inode number and time of creation.** If the disk keeps no such time, or both were made in one tick of its clock, a new file that gets both the name and the number of a removed one passes for it. And on an overlay, as in a container, the first append to a file from the image can look like a replacement, and be refused.
+
 ## Commands
 `canary pack [FILE]` reads lines from the file or standard input, and writes their records to standard output as they arrive. A line has a metric's name, the median and tail latency in ms, the error rate from 0 to 1, and the requests per second. It must end with a newline, so that a line that was cut short is never stored. The metrics are pages, api, login, search, database and cache, with the ids 1 to 6.
 
@@ -106,7 +118,7 @@ For one line or one file:
 - **Files.** If a file can be read, and doesn't change meanwhile, it's refused exactly when it's damaged: it doesn't start with the header, is cut in the middle of a record or a header, or has another version's header or a refused record. Then there's no report. Otherwise each of its records counts once in the file's totals, unless a warm-up leaves it out.
 - **Warm-up.** Each metric loses just its first N records in a file, or all if it has no more, and the file's count of left-out records is exact. A metric that loses them all is still known to be in the file. No record with an unknown id is lost. The same records remain, whatever measurements the left-out ones hold.
 
-The rest is proved of the records that reach a group's totals. **That each file in the folder gets there, and just once, is only tested.** It can fail if files are replaced during a run, and a worse canary can then pass (see REVIEWS.md). Reading the tolerances and printing the answers are only tested too.
+The rest is proved of the records that reach a group's totals. **That each file in the folder gets there, and just once, is only tested.** Nothing is printed until the folders have been looked at again, but that this notices a change is only tested. Reading the tolerances and printing the answers are only tested too.
 - **Bounds.** A group's bounds on a measure allow every total that its records' true values could have had, and no other. A true value is taken to be at least 0, and a true error rate at most 1.
 - **Verdicts.** A metric is worse exactly when both groups have records of it, and some measure's loss is more than its allowance for all the true values that round to those records. It's better exactly when it isn't worse, and some measure's gain is more than its allowance for all of them. Whatever the tolerance, a measure is indistinguishable if the two true means could be equal.
 - **Unknown ids.** Records with an unknown id are counted exactly, and change no verdict.
@@ -122,6 +134,7 @@ Apart from the decoder's, these proofs are about runs that finish. They don't ru
 ## What's only tested
 - Reading lines, accepting the valid ones, refusing the others and writing the records. Drawn input is cut at every byte. The decimals at and beside every tie are tried, and the built program is compared with Python's half floats.
 - Finding a folder's files, and putting their records together. Adding one file's totals, left-out count and left-out metrics to another's is proved, but not that the loop over the files does so once for each, whatever its names. That's tried with drawn links.
+- Noticing that a folder changed. Drawn changes are made between any two of a run's file operations, on a simulated disk. The built program is run while files are replaced, rotated and renamed, and on 100,000 files.
 - Reading a file of tolerances, and choosing each measure's line. The proofs start from the percentage and the amount that were chosen. The built program is compared with Python's exact fractions, on amounts at the very edge of a change.
 - `suggest` as a whole: which machines count, that an amount is the least one, its text, and the exit code. Drawn machines are checked against Python, and then split into two groups in every way and compared.
 - The report: its words, its counts, that it shows each metric once with its own verdict, and the means and ranges in its tables. Along with the exit code, all that is compared with a plain version in exact fractions, on drawn records, tolerances and warm-ups. The built program's verdicts are compared with Python's too.

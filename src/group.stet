@@ -2,17 +2,18 @@
 import cores
 import io
 import system
+import ./listing { FileId, Listing, extension }
 import ./metrics { Metric }
 import ./record
 import ./tally { Tally }
 import ./warm_up { WarmUp, count_that_remains, record_count, remaining, remaining_joins }
 
-pub const extension = ".snap"
-
 // `ignored_count` is how many of the folder's entries aren't named as record files, and
 // `left_out_count` is how many records aren't in the tally because they came from a warm-up.
-// `left_out_metrics` are the metrics of those records.
+// `left_out_metrics` are the metrics of those records. The folder may have changed as it was read,
+// so nothing can be concluded from a Group until its `listing` is confirmed.
 pub data Group {
+  listing: Listing,
   tally: Tally,
   ignored_count: Int,
   left_out_count: Int,
@@ -60,16 +61,20 @@ pub fn read_machines<S: Owned>(
   }
 
   names = io.list_names(folder)
-  files = names.filter(name => name.ends_with(extension))
-  (total, machines) = cores.fold(
+  files = listing.record_files(names)
+  (total, machines, ids) = cores.fold(
     files,
     :in_order,
-    (DistinctFiles {}, initial),
+    (DistinctFiles {}, initial, List<FileId>()),
     name => read_file("{folder}/{name}", warm_up_length),
-    (edit sum, file) => if sum.0.add(file) { add(edit sum.1, file.tally) },
+    (edit sum, file) => {
+      if sum.0.add(file) { add(edit sum.1, file.tally) }
+      sum.2.push(file.id)
+    },
   )
 
   group = Group {
+    listing: Listing { names: files, ids },
     tally: total.tally,
     ignored_count: names.size - files.size,
     left_out_count: total.left_out_count,
@@ -78,9 +83,6 @@ pub fn read_machines<S: Owned>(
 
   (group, machines)
 }
-
-// This is the same under all of a file's names, and differs for a copy.
-type FileId { device: Int, inode: Int }
 
 type FileTally { id: FileId, tally: Tally, left_out_count: Int, left_out_metrics: List<Metric> }
 
@@ -151,7 +153,7 @@ fn read_file(path: Path, warm_up_length: Size) -> FileTally {
 
   // The id comes from the open file, since a link can be pointed elsewhere at any moment.
   file = io.open(path)
-  stat = file.stat()
+  id = FileId.of(file)
   var input = file.reader(), total = Tally.new(), warm_up = WarmUp.new(warm_up_length)
   _ = input.fill(record.size)
   if not input.buffered().starts_with(record.header) {
@@ -230,7 +232,6 @@ fn read_file(path: Path, warm_up_length: Size) -> FileTally {
     count_that_remains(warm_up.seen, warm_up_length, metric)
   }
 
-  id = FileId { device: stat.device, inode: stat.inode }
   FileTally {
     id,
     tally: total,

@@ -4,6 +4,7 @@ import io
 import system
 import ./group
 import ./lines
+import ./listing { Listing }
 import ./record
 import ./report
 import ./suggestion { Spreads }
@@ -107,14 +108,18 @@ fn compare(
   tolerances: Tolerances,
   warm_up_length: Size?,
 ) -> u8 {
-  // There's no report and no verdict unless both folders were read without an error.
+  // There's no report and no verdict unless both folders were read without an error, and then
+  // confirmed. Confirming one before the other is read would miss a file that moves between them.
   claim never uses Stdout except [io.write_stdout]
   claim before group.read_folder(_, length) { length == (warm_up_length else 0) }
+  claim before group.read_folder(_, _) { Listing.confirm never called }
   claim before io.write_stdout(output) {
     any group.read_folder(first, _) returned baseline {
       any group.read_folder(second, _) returned canary {
         first == baseline_folder
           and second == canary_folder
+          and Listing.confirm(baseline.listing, baseline_folder) returned _
+          and Listing.confirm(canary.listing, canary_folder) returned _
           and output
             == report.text(
               baseline,
@@ -139,6 +144,8 @@ fn compare(
 
   baseline = group.read_folder(baseline_folder, warm_up_length else 0)
   canary = group.read_folder(canary_folder, warm_up_length else 0)
+  baseline.listing.confirm(baseline_folder)
+  canary.listing.confirm(canary_folder)
   io.write_stdout(
     report.text(baseline, canary, min_records, tolerances, warm_up_length is not none)
   )
@@ -146,10 +153,14 @@ fn compare(
 }
 
 fn suggest(folder: Path, warm_up_length: Size) -> u8 {
-  // Nothing is printed unless the folder was read without an error.
+  // Nothing is printed unless the folder was read without an error, and then confirmed.
   claim never uses Stdout except [io.write_stdout]
   claim before group.read_machines<Spreads>(_, length, _, _) { length == warm_up_length }
-  claim before io.write_stdout(_) { group.read_machines returned _ }
+  claim before io.write_stdout(_) {
+    any group.read_machines<Spreads>(_, _, _, _) returned answer {
+      Listing.confirm(answer.0.listing, folder) returned _
+    }
+  }
 
   (machines, spreads) = group.read_machines(
     folder,
@@ -157,6 +168,7 @@ fn suggest(folder: Path, warm_up_length: Size) -> u8 {
     Spreads.new(),
     (edit sum, machine) => sum.add(machine),
   )
+  machines.listing.confirm(folder)
   found = spreads.suggestion(machines)
   io.write_stdout(found.text)
 

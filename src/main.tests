@@ -1402,10 +1402,10 @@ fn run_during(command: Str, operation: Int, change: concurrent fn()) -> CommandR
   result
 }
 
-fn is_refusal_of_new(result: CommandResult) -> Bool {
+fn is_refusal_of(folder: Str, result: CommandResult) -> Bool {
   result.exit_code == 2
     and result.stdout == ""
-    and result.stderr.replace("\"", "").starts_with("canary: new")
+    and result.stderr.replace("\"", "").starts_with("canary: {folder}")
 }
 
 // The only machine that's worse is new/z.snap.
@@ -1428,7 +1428,7 @@ fn check_same_or_refused(operation: Int, change: concurrent fn()) {
   command = each("compare old new", "suggest new")
   expected = run_command(command)
   result = run_during(command, operation, change)
-  expect result == expected or is_refusal_of_new(result)
+  expect result == expected or is_refusal_of("new", result)
 }
 
 test "a file that's replaced during a run isn't dropped" with scenarios {
@@ -1535,7 +1535,7 @@ test "however names change, the answer is for the folder at one moment, or it's 
       for step in 0..steps { change_a_name(edit changes, step) }
     })
 
-    expect result == before or result == run_command(command) or is_refusal_of_new(result)
+    expect result == before or result == run_command(command) or is_refusal_of("new", result)
   })
 }
 
@@ -1555,5 +1555,19 @@ test "appending to a file, or changing a name that's ignored, is never refused" 
     })
 
     expect result.exit_code != 2 and (result == before or result == run_command(command))
+  })
+}
+
+test "a file that moves between the two folders counts in just one of them" with scenarios {
+  with_tool(() => {
+    write_bad_canary()
+    command = each("compare old new", "compare new old")
+    before = run_command(command)
+    result =
+      run_during(command, each(1..=last_operation), () => io.rename("new/z.snap", "old/z.snap"))
+    expect result == before
+      or result == run_command(command)
+      or is_refusal_of("new", result)
+      or is_refusal_of("old", result)
   })
 }

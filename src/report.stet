@@ -1,6 +1,7 @@
 // What `compare` prints, and how the comparison came out as a whole.
 import unicode
 import ./group { Group }
+import ./listing
 import ./metrics { Measure, Metric }
 import ./record
 import ./rounding
@@ -225,7 +226,7 @@ pub fn text(
 
   output.add(skipped_line(baseline.tally.unknown_count, canary.tally.unknown_count))
   if baseline.ignored_count > 0 or canary.ignored_count > 0 {
-    output.add("files and folders ignored for not ending in {group.extension}: ")
+    output.add("files and folders ignored for not ending in {listing.extension}: ")
     output.add("{counts(baseline.ignored_count, canary.ignored_count)}\n")
   }
 

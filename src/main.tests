@@ -1571,3 +1571,35 @@ test "a file that moves between the two folders counts in just one of them" with
       or is_refusal_of("old", result)
   })
 }
+
+test "a second file of tolerances doesn't replace the first" with scenarios {
+  with_tool(() => {
+    write_file("old/a.snap", packed(steady_api))
+    write_file("new/a.snap", packed("api 25 80 0 32"))
+    write_file("a.txt", "api median 1\n")
+    write_file("b.txt", "* median 50%\n")
+    result = run_command("compare --tolerances a.txt --tolerances b.txt old new")
+    expect result.exit_code == 2 and result.stdout == "" and result.stderr.contains("--tolerances")
+  })
+}
+
+test "no option can be given twice, even with the same value" with scenarios {
+  with_tool(() => {
+    write_machines([steady_api.repeat(2)[..]; 5])
+    write_file("a.txt", "")
+    for (command, folders, option, value) in [
+      ("compare", "old old", "--tolerances", "a.txt"),
+      ("compare", "old old", "--min-records", "1"),
+      ("compare", "old old", "--warm-up", "1"),
+      ("suggest", "old", "--warm-up", "1"),
+    ] {
+      once = "{command} {option} {value}"
+      expect run_command("{once} {folders}").exit_code == 0
+      for rest in ["{option} {value} {folders}", "{folders} {option}={value}"] {
+        result = run_command("{once} {rest}")
+        expect result.exit_code == 2 and result.stdout == ""
+        expect result.stderr.contains("{option} was given twice")
+      }
+    }
+  })
+}

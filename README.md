@@ -99,6 +99,8 @@ A measure's *allowance* is the amount plus that percentage of the baseline's tru
 
 `canary suggest [--warm-up N] FOLDER` reads a folder as `compare` does, takes each file for one machine, and prints a file of tolerances. For each measure of each metric that has records, even left-out ones, it takes the machines that have such records and stored no infinity for it. The amount is the least number of two significant digits that's above their *spread*, from the lowest bound on a machine's true mean to the highest. With fewer than five such machines, it prints a comment such as `# api median: too few machines`, which leaves that tolerance at 0.
 
+Giving an option twice is a wrong command line, even with the same value.
+
 | Exit code | Meaning |
 |-|-|
 | 0 | Packed, the canary passes, or every tolerance was suggested |

@@ -198,7 +198,7 @@ fn run(command: Command) -> u8 {
 }
 
 fn main() -> u8 {
-  options = cli.read<Options>("canary") catch e { return cli.report(e) }
+  options = cli.read<Options>("canary", reject_repeats: true) catch e { return cli.report(e) }
   run(options.command) catch e {
     io.report(exit_trouble, "canary: {system.unquoted_line("{e}")}")
   }

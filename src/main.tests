@@ -1603,3 +1603,35 @@ test "no option can be given twice, even with the same value" with scenarios {
     }
   })
 }
+
+test "a forgotten % doesn't turn off the check on errors" with scenarios {
+  (healthy, failing) = ("api 20 80 0 32", "api 20 80 1 32")
+  with_tool(() => {
+    expect compare_with("api errors 25\n", healthy, failing)
+      == refusal("limits.txt", "line 1: an amount for errors must be below 1")
+
+    limits = "api median 25\nlogin errors 250% + 0.99999999999999999\n* errors 10% + 1.0\n"
+    expect compare_with(limits, healthy, "api 20 80 0.5 32")
+      == refusal("limits.txt", "line 3: an amount for errors must be below 1")
+  })
+}
+
+test "suggest gives no amount for errors if the machines differ too much" with scenarios {
+  with_tool(() => {
+    write_machines([(steady_api + steady_login)[..]; 5])
+    write_file("old/4.snap", packed("api 20 80 1 32\nlogin 20 80 0.5 5"))
+    result = run_command("suggest old")
+    expect result.exit_code == 3 and result.stderr == ""
+    expect result.stdout == """
+      api median 0.016
+      api tail 0.063
+      # api errors: machines differ too much
+      api throughput 0.024
+      login median 0.016
+      login tail 0.063
+      login errors 0.51
+      login throughput 0.004
+
+      """
+  })
+}

@@ -1635,3 +1635,25 @@ test "suggest gives no amount for errors if the machines differ too much" with s
       """
   })
 }
+
+test "compare accepts what suggest prints, and it never passes total failure" (seed: u64)
+    with scenarios {
+  var rng = random.new(seed)
+  with_tool(() => {
+    for machine in 0..4 + rng.below(3) {
+      // Half of the error rates are at the ends, where the amount is near 1.
+      errors = [0, 0x3c00 - rng.below(40), rng.below(0x3c01), rng.below(0x3c01)][rng.below(4)]
+      row = Row {
+        id: 2,
+        bits: [draw_bits(edit rng), draw_bits(edit rng), errors, draw_bits(edit rng)],
+      }
+
+      write_file("fleet/{machine}.snap", concat([model.header, model.encode([row])]))
+    }
+
+    suggested = run_command("suggest fleet")
+    expect suggested.exit_code == if suggested.stdout.contains("#") { 3 } else { 0 }
+    expect compare_with(suggested.stdout, steady_api, steady_api).exit_code == 0
+    expect compare_with(suggested.stdout, steady_api, "api 20 80 1 32").exit_code == 1
+  })
+}

@@ -7,6 +7,7 @@ import ./record
 import ./rounding
 import ./tally { Tally, Totals }
 import ./tolerances { Tolerance, Tolerances }
+import ./truth { Truth }
 import ./verdict
 
 // How many records of a metric each group needs.
@@ -91,6 +92,40 @@ pub proof fn a_pass_hides_no_regression(
     baseline.tally,
     canary.tally,
     tolerances.get(metric, measure),
+  )
+}
+
+// No tolerances pass a canary whose error rate surely rose, and may have gone from 0 to 1.
+pub proof fn total_failure_never_passes(
+  metric: Metric,
+  baseline: Group,
+  canary: Group,
+  min_records: MinRecords,
+  tolerances: Tolerances,
+  x: Truth,
+  y: Truth,
+) {
+  require verdict.is_sure(
+    :loss_is_more,
+    metric,
+    :error_rate,
+    baseline.tally,
+    canary.tally,
+    Tolerance.zero(),
+  )
+  require x.rounds_to(record.column(baseline.tally.entries, metric, Int(Measure.error_rate)), true)
+  require y.rounds_to(record.column(canary.tally.entries, metric, Int(Measure.error_rate)), true)
+  require x.numbers.sum() == 0, y.numbers.sum() == (1 << 25) * y.divisor()
+
+  claim outcome(baseline, canary, min_records, tolerances) is not :none_worse
+
+  verdict.whole_rise_is_never_cleared(
+    metric,
+    baseline.tally,
+    canary.tally,
+    tolerances.get(metric, :error_rate),
+    x,
+    y,
   )
 }
 

@@ -29,10 +29,16 @@ pub spec fn Tolerance.is_at_most(self, other: Tolerance) -> Bool {
 
 // A key with no metric is that of a `*` line.
 pub type Tolerances { lines: Map<(Metric?, Measure), Tolerance>, pub readonly is_from_file: Bool }
+  // An error rate is at most 1, so with an amount of 1 or more it could never be worse.
+  claim every key, tolerance in @lines {
+    if key.1 is :error_rate { tolerance.amount.value() < parts_per_one }
+  }
 
 pub fn Tolerances.new() -> Tolerances { Tolerances { lines: Map(), is_from_file: false } }
 
 pub fn Tolerances.get(self, metric: Metric, measure: Measure) -> Tolerance {
+  claim if measure is :error_rate { result.amount.value() < parts_per_one }
+
   if @lines.get((metric, measure)) is some(own) { return own }
   if @lines.get((none, measure)) is some(general) { return general }
   Tolerance.zero()

@@ -234,6 +234,26 @@ pub proof fn raising_is_lenient(
   }
 }
 
+// A percentage of a true mean of 0 adds nothing, so only an amount could allow a rise from 0 to 1.
+pub proof fn whole_rise_is_never_cleared(
+  metric: Metric,
+  baseline: Tally,
+  canary: Tally,
+  tolerance: Tolerance,
+  x: Truth,
+  y: Truth,
+) {
+  require tolerance.amount.value() < parts_per_one
+  require x.rounds_to(record.column(baseline.entries, metric, Int(Measure.error_rate)), true)
+  require y.rounds_to(record.column(canary.entries, metric, Int(Measure.error_rate)), true)
+  require x.numbers.sum() == 0, y.numbers.sum() == (1 << 25) * y.divisor()
+
+  claim not is_sure(:loss_is_less, metric, :error_rate, baseline, canary, tolerance)
+
+  prove x.divisor() * y.divisor() >= 0
+  prove not Finding.loss_is_less.is_true_of(:error_rate, tolerance, x, y)
+}
+
 // Two groups that differ only in their unknown records get the same verdicts against any other.
 pub proof fn unknown_records_change_no_verdict(
   metric: Metric,

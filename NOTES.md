@@ -16,11 +16,13 @@ With `--warm-up`, the rules about verdicts, passes and suggestions go by the rec
 8. Giving a `.snap` file another such name in its folder never changes the report, unless that name is a link that leaves the folder.
 9. Wherever its input is cut, `pack` never stores part of a line.
 10. Tolerances never pass a regression that rounding can't explain, unless it's less than its allowance for all the true values.
-11. Raising a tolerance never fails a canary that passed.
+11. Raising a tolerance to another that's accepted never fails a canary that passed.
 12. If `suggest` exits with 0 and nothing overflowed, its tolerances call nothing worse or better, however I split those machines into two groups.
 13. However slow a machine was in the records that `--warm-up` leaves out, the report and the suggestions are the same.
 14. The report's count of left-out records is exactly the number that were left out.
 15. Replacing or renaming `.snap` files during a run never silently drops a machine or counts one twice, within the limits that README.md gives.
+16. `compare` accepts every file of tolerances that `suggest` prints.
+17. No tolerances pass a canary whose error rate rose from 0 to 1.
 
 ## Other rules
 - A metric is a part of the service that's watched, from a built-in list, and its four numbers are its *measures*. A metric is worse if any measure is worse, even if another is better.
@@ -34,8 +36,8 @@ With `--warm-up`, the rules about verdicts, passes and suggestions go by the rec
 - Records have no checksum, so damage that leaves possible numbers goes unnoticed. A record that's been zeroed counts as one with an unknown id. Skipped records don't in themselves change the exit code.
 - A value from 65,520 up is stored as infinity, which stands for "at least 65,520". Its group's mean then has no upper bound and is shown with `>=`. That mean can be found higher than the other group's, but never lower.
 - A measure that's neither cleared nor worse can't be judged if either group has a stored infinity for it, or failing that, if it would be worse with no tolerance. Each such measure gets one line under its metric's table, in the table's order: `overflow: can't judge tail latency (ms)` in the first case, and `rounding: can't judge tail latency (ms)` in the second. The line changes no verdict, and makes the exit code 3 unless a metric is worse.
-- A line of tolerances is a metric or `*`, a measure, and `10%`, `1.5` or `10% + 1.5`, in that order and with space around the `+`. A number has up to 20 digits, counting every zero, and any point is between two of them. A percentage may be above 100. A comment takes a whole line. As in `pack`, CR LF and a byte-order mark are fine. The file is read before the folders, and the error names its first bad line, counting blank lines and comments.
-- `suggest` counts a file as one machine, even if it was joined from several. A machine counts toward a measure if it has records of the metric and no stored infinity for that measure. Its output is only the file of tolerances, so if it skipped any records for an unknown id, it gives their count on standard error.
+- A line of tolerances is a metric or `*`, a measure, and `10%`, `1.5` or `10% + 1.5`, in that order and with space around the `+`. A number has up to 20 digits, counting every zero, and any point is between two of them. A percentage may be above 100. An amount for errors has to be below 1, even in a `*` line that every metric replaces. A comment takes a whole line. As in `pack`, CR LF and a byte-order mark are fine. The file is read before the folders, and the error names its first bad line, counting blank lines and comments.
+- `suggest` counts a file as one machine, even if it was joined from several. A machine counts toward a measure if it has records of the metric and no stored infinity for that measure. With too few machines, the comment says so, however much they differ. Its output is only the file of tolerances, so if it skipped any records for an unknown id, it gives their count on standard error.
 - A stored 0 stands for values from 0 up, since no measurement is negative. Likewise, a stored error rate of 1 stands for values up to 1.
 - Every record has the same weight in a mean, whatever its throughput. Records have no time, so the folders should cover the same period. A second with no requests needs numbers too, or no record.
 - The report's numbers are rounded to five digits, and the verdicts aren't. A true change that's shown as starting at 0 is a difference if it can't be exactly 0.

@@ -91,13 +91,13 @@ Records have no time, so `compare` can't know how many to expect, and by default
     api median 1.5
     api errors 25% + 0.0001
 
-The measures are median, tail, errors and throughput, and an amount is in the measure's unit. A number has up to 20 digits, with at most one point between them, and is taken exactly. A metric's own line replaces the `*` line, and with neither the tolerance is 0. A bad line, or a second with the same first two words, is an error that gives the line's number.
+The measures are median, tail, errors and throughput, and an amount is in the measure's unit. A number has up to 20 digits, with at most one point between them, and is taken exactly. An amount for errors must be below 1, so that a forgotten `%`, as in `api errors 25`, can't turn the check off. A metric's own line replaces the `*` line, and with neither the tolerance is 0. A bad line, or a second with the same first two words, is an error that gives the line's number.
 
 A measure's *allowance* is the amount plus that percentage of the baseline's true mean. Its *loss* is how far the true mean rose, or for throughput fell, and its *gain* is the opposite. Judging by all the true values that round to the records, it's worse if the loss is always more than the allowance, better if the gain always is, and *cleared* if the loss is always less. One that's neither worse nor cleared may get a line under the table, and then the canary doesn't pass:
 - `overflow: can't judge tail latency (ms)`, if either group stored an infinity for it. A value from 65,520 up is stored so, and could have been any size.
 - Failing that, `rounding: can't judge tail latency (ms)`, if it would be worse with no tolerance.
 
-`canary suggest [--warm-up N] FOLDER` reads a folder as `compare` does, takes each file for one machine, and prints a file of tolerances. For each measure of each metric that has records, even left-out ones, it takes the machines that have such records and stored no infinity for it. The amount is the least number of two significant digits that's above their *spread*, from the lowest bound on a machine's true mean to the highest. With fewer than five such machines, it prints a comment such as `# api median: too few machines`, which leaves that tolerance at 0.
+`canary suggest [--warm-up N] FOLDER` reads a folder as `compare` does, takes each file for one machine, and prints a file of tolerances. For each measure of each metric that has records, even left-out ones, it takes the machines that have such records and stored no infinity for it. The amount is the least number of two significant digits that's above their *spread*, from the lowest bound on a machine's true mean to the highest. With fewer than five such machines, it prints a comment such as `# api median: too few machines`, which leaves that tolerance at 0. So does `# api errors: machines differ too much`, which it prints in place of an amount of 1 or more for errors. A file from an older `suggest` that has such an amount is refused.
 
 Giving an option twice is a wrong command line, even with the same value.
 
@@ -106,7 +106,7 @@ Giving an option twice is a wrong command line, even with the same value.
 | 0 | Packed, the canary passes, or every tolerance was suggested |
 | 1 | A metric is worse |
 | 2 | A wrong command line, bad input, or a failure to read or write |
-| 3 | No metric is worse, but the evidence is missing: a metric has records in only one group, none after the warm-up or a line under its table, or none has any records. From `suggest`: a measure has too few machines, or there are no records |
+| 3 | No metric is worse, but the evidence is missing: a metric has records in only one group, none after the warm-up or a line under its table, or none has any records. From `suggest`: a measure has too few machines or they differ too much, or there are no records |
 
 ## The format
 A file starts with the 10 bytes `CANARY v1\n`, which may come again between records, so files can be joined or appended to. A header in the middle of a record shows that the record was cut short, and is an error. A record is five little-endian 16-bit fields: the metric's id, and then its four measures, in the order above, as IEEE 754 half floats. There's no checksum.
@@ -128,7 +128,8 @@ The rest is proved of the records that reach a group's totals. **That each file 
   - Some metric has records.
   - If either group has records of a metric, even left-out ones, both have as many left as `--min-records` asks for.
   - A measure is cleared if it would be worse with no tolerance, or if either group stored an infinity for it.
-- **Raising tolerances.** A canary that passed still passes if no measure's percentage or amount is lower than before.
+- **Raising tolerances.** A canary that passed still passes with other accepted tolerances, if no measure's percentage or amount is lower than before.
+- **Total failure.** No accepted amount for errors is 1 or more. So whatever the percentage, a canary doesn't pass if its true error rate surely rose, and may have gone from 0 to 1.
 - **Suggestions.** A suggested amount is large enough for the machines that went into it: with it as the tolerance, any two groups of them are indistinguishable on that measure, and it's cleared. That the right machines go into it, and that it's no larger than it need be, is only tested.
 
 Apart from the decoder's, these proofs are about runs that finish. They don't rule out a crash.
@@ -138,9 +139,9 @@ Apart from the decoder's, these proofs are about runs that finish. They don't ru
 - Finding a folder's files, and putting their records together. Adding one file's totals, left-out count and left-out metrics to another's is proved, but not that the loop over the files does so once for each, whatever its names. That's tried with drawn links.
 - Noticing that a folder changed. Drawn changes are made between any two of a run's file operations, on a simulated disk. The built program is run while files are replaced, rotated and renamed, and on 100,000 files.
 - Reading a file of tolerances, and choosing each measure's line. The proofs start from the percentage and the amount that were chosen. The built program is compared with Python's exact fractions, on amounts at the very edge of a change.
-- `suggest` as a whole: which machines count, that an amount is the least one, its text, and the exit code. Drawn machines are checked against Python, and then split into two groups in every way and compared.
+- `suggest` as a whole: which machines count, that an amount is the least one, its text, that `compare` accepts it, and the exit code. Drawn machines are checked against Python, and then split into two groups in every way and compared.
 - The report: its words, its counts, that it shows each metric once with its own verdict, and the means and ranges in its tables. Along with the exit code, all that is compared with a plain version in exact fractions, on drawn records, tolerances and warm-ups. The built program's verdicts are compared with Python's too.
 - `--warm-up` as a whole. Both commands are run on drawn files, on the same files with other numbers in their warm-ups, and on files that were cut by a plain version.
-- The command line, including the reading of each N, the error messages and the offsets in them.
+- The command line, including the reading of each N, repeated options, the error messages and the offsets in them.
 
 Counts and totals are checked for overflow at run time, which would take 2^63 records.

@@ -825,7 +825,13 @@ fn draw_limits(edit rng: Rng, centers: [Int]) -> List<Limit> {
         step * rng.below(9) / 4
       }
 
-      limits.push(Limit { id, index, percent, amount })
+      // An amount for errors has to be below 1.
+      limits.push(Limit {
+        id,
+        index,
+        percent,
+        amount: if index == 2 { amount % 4096 } else { amount },
+      })
     }
   }
 
@@ -1633,6 +1639,21 @@ test "suggest gives no amount for errors if the machines differ too much" with s
       login throughput 0.004
 
       """
+  })
+}
+
+// The first spread is just under 0.99, and the second is just over it.
+test "the largest amount that's suggested for errors is 0.99" with scenarios {
+  with_tool(() => {
+    write_machines([steady_api[..]; 5])
+    for (rate, line, exit_code) in [
+      ("0.98975", "api errors 0.99", 0),
+      ("0.99023", "# api errors: machines differ too much", 3),
+    ] {
+      write_file("old/0.snap", packed("api 20 80 {rate} 32"))
+      result = run_command("suggest old")
+      expect result.stdout.lines()[2] == line and result.exit_code == exit_code
+    }
   })
 }
 

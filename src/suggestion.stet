@@ -1,4 +1,5 @@
 // What `suggest` prints: a file of tolerances for machines that run one release.
+import big { Integer }
 import ./group { Group }
 import ./metrics { Measure, Metric }
 import ./spread { Spread }
@@ -27,11 +28,14 @@ pub fn Spreads.suggestion(self, machines: Group) -> Suggestion {
   for metric in reported {
     for measure in Measure.all {
       spread = @by_metric[Int(metric)][Int(measure)]
-      if spread.machine_count >= min_machines {
-        text.add("{metric.name} {measure.word} {tolerances.amount_text(spread.amount())}\n")
-      } else {
+      if spread.machine_count < min_machines {
         text.add("# {metric.name} {measure.word}: too few machines\n")
         is_complete = false
+      } else if tolerances.is_too_large(measure, Integer.from_i128(spread.amount())) {
+        text.add("# {metric.name} {measure.word}: machines differ too much\n")
+        is_complete = false
+      } else {
+        text.add("{metric.name} {measure.word} {tolerances.amount_text(spread.amount())}\n")
       }
     }
   }

@@ -3,7 +3,7 @@
 //   * tail 10%
 //   api median 1.5
 //   api errors 25% + 0.0001
-import big { Nat }
+import big { Integer, Nat }
 import io
 import ./metrics { Measure, Metric }
 
@@ -44,7 +44,13 @@ pub fn Tolerances.get(self, metric: Metric, measure: Measure) -> Tolerance {
   Tolerance.zero()
 }
 
-pub type Problem = wrong_words | unknown_metric | unknown_measure | bad_number | repeated
+pub type Problem =
+  | wrong_words
+  | unknown_metric
+  | unknown_measure
+  | bad_number
+  | too_large
+  | repeated
 
 Problem is Shown {
   fn text(self) -> Text {
@@ -54,6 +60,7 @@ Problem is Shown {
       :unknown_measure => "the measure must be one of {Measure.all.map(it => it.word).join(", ")}"
       :bad_number =>
         "a number must be up to {max_digits} digits, with at most one point between them"
+      :too_large => "an amount for errors must be below 1"
       :repeated => "a second tolerance for the same metric and measure"
     }
   }
@@ -85,8 +92,14 @@ pub fn Tolerances.add_line(edit self, line: [u8]) fails Problem {
   if metric is none and words[0] != "*" { fail :unknown_metric }
   measure = Measure.all.first_where(it => it.word == words[1]) else fail :unknown_measure
   tolerance = parse(words[2..])
+  if is_too_large(measure, tolerance.amount.to_integer()) { fail :too_large }
   if @lines.has((metric, measure)) { fail :repeated }
   @lines[(metric, measure)] = tolerance
+}
+
+// Whether an amount of this many parts would allow any change that the measure can have.
+pub fn is_too_large(measure: Measure, amount: Integer) -> Bool {
+  measure.is_fraction and amount.compare(Integer.from_i128(parts_per_one)) >= 0
 }
 
 fn parse(words: [Text]) -> Tolerance fails Problem {

@@ -81,6 +81,22 @@ test "any other line is refused" {
   expect of_lines("* tail 1\napi tail 2\n* tail 3%") fails :repeated
 }
 
+test "only an amount for errors has to be below 1" {
+  metric = each("api", "*")
+  for amount in ["1", "1.0", "01", "1.0000000000000000001", "25", "9".repeat(20)] {
+    for tolerance in ["{amount}", "0% + {amount}"] {
+      expect of_lines("{metric} errors {tolerance}") fails :too_large
+      for word in ["median", "tail", "throughput"] {
+        expect of_lines("{metric} {word} {tolerance}").lines.size == 1
+      }
+    }
+  }
+
+  for tolerance in ["0.9999999999999999999", "2500%", "100% + 0.9999999999999999999"] {
+    expect of_lines("{metric} errors {tolerance}").get(:api, :error_rate).text == tolerance
+  }
+}
+
 test "every amount that could be suggested reads back exactly" {
   for exponent in 12..=24 {
     for digits in 10..100 {

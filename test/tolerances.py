@@ -106,6 +106,9 @@ for _ in range(500):
     write_folder("old", [baseline])
     write_folder("new", [canary])
     tolerances = [draw_tolerance(baseline, canary, index) for index in range(4)]
+    if Decimal(tolerances[2][1]) >= 1:
+        assert compare(file_of(tolerances)) == (2, [], []), tolerances
+        tolerances[2] = tolerances[2][0], "0." + "9" * 19
     verdicts, doubts = zip(*(judge(baseline, canary, index, *tolerances[index]) for index in range(4)))
     doubts = [doubt for doubt in doubts if doubt]
     code = 1 if "worse" in verdicts else 3 if doubts else 0
@@ -123,17 +126,24 @@ for _ in range(20):
     centers, steps = draw_centers(), rng.choice([[0], [-1, 0, 1], range(-3000, 3000)])
     machines = [draw_rows(centers, steps, INFINITY - 1) for _ in range(5)]
     write_folder("all", machines)
-    text = subprocess.run([PROGRAM, "suggest", "all"], stdout=subprocess.PIPE, text=True, check=True).stdout
-    expected = ""
+    result = subprocess.run([PROGRAM, "suggest", "all"], stdout=subprocess.PIPE, text=True)
+    text, expected = result.stdout, ""
     for index, name in enumerate(MEASURES):
         lows, highs = zip(*(bounds(rows, index) for rows in machines))
         amount = TWO_DIGITS[bisect.bisect_right(TWO_DIGITS, max(highs) - min(lows))]
-        expected += f"api {name} {amount.normalize():f}\n"
-    assert text == expected, (machines, text, expected)
+        if name == "errors" and amount >= 1:
+            expected += "# api errors: machines differ too much\n"
+        else:
+            expected += f"api {name} {amount.normalize():f}\n"
+    assert (text, result.returncode) == (expected, 3 if "#" in expected else 0), (machines, text, expected)
 
     # However the machines are split, the suggestion passes them, and calls nothing better.
     for sides in itertools.product(["old", "new"], repeat=5):
         if len(set(sides)) == 2:
             for name in ["old", "new"]:
                 write_folder(name, [rows for rows, side in zip(machines, sides) if side == name])
-            assert compare(text) == (0, ["indistinguishable"] * 4, []), (machines, sides)
+            code, verdicts, doubts = compare(text)
+            if result.returncode == 0:
+                assert (code, verdicts, doubts) == (0, ["indistinguishable"] * 4, []), (machines, sides)
+            else:  # Errors got no tolerance.
+                assert (verdicts[:2] + verdicts[3:], doubts) == (["indistinguishable"] * 3, []), (machines, sides)

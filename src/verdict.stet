@@ -250,7 +250,6 @@ pub proof fn whole_rise_is_never_cleared(
 
   claim not is_sure(:loss_is_less, metric, :error_rate, baseline, canary, tolerance)
 
-  prove x.divisor() * y.divisor() >= 0
   prove not Finding.loss_is_less.is_true_of(:error_rate, tolerance, x, y)
 }
 
@@ -271,5 +270,14 @@ pub proof fn unknown_records_change_no_verdict(
   prove every i in 0..4 { a.totals(metric).ranges[i] == b.totals(metric).ranges[i] } by {
     record.column_skips_unknown(a.entries, metric, i)
     record.column_skips_unknown(b.entries, metric, i)
+  }
+
+  // Their ranges are equal, and those decide what is sure.
+  prove every finding: Finding, measure: Measure {
+    tolerance = tolerances.get(metric, measure)
+    is_sure(finding, metric, measure, a, other, tolerance)
+        == is_sure(finding, metric, measure, b, other, tolerance)
+      and is_sure(finding, metric, measure, other, a, tolerance)
+        == is_sure(finding, metric, measure, other, b, tolerance)
   }
 }

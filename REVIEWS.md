@@ -1,4 +1,5 @@
 # Reviews
+Bugs 1 and 2 and gap 12 have since been fixed. So have gap 1 for a whole metric, and gaps 2 and 6 for an amount of 1 or more for errors. The other gaps stay as built.
 
 ## 2027-01-07, of 27b6b9f
 One bug, in files that are replaced during a run. No wrong answer was found on files that stay as they are.

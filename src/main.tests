@@ -1397,7 +1397,7 @@ test "whatever the warm-up, each metric that's in any file needs its records" (s
 }
 
 // More file operations than a command makes on the small folders of these tests.
-const last_operation = 80
+const last_operation = 120
 
 // Runs the command, and makes the change just before one of its file operations, or else after it.
 fn run_during(command: Str, operation: Int, change: concurrent fn()) -> CommandResult {
@@ -1491,7 +1491,8 @@ fn change_a_name(edit rng: Rng, step: Int) {
   free: Path = "new/{rng.below(5)}+{step}.snap"
   spare: Path = "aside/{5 + step}"
   match rng.below(8) {
-    0 => if io.exists(path) { refresh(path) }
+    // An earlier step may have left a link that leads nowhere, or to itself, and so has no copy.
+    0 => refresh(path) catch io.Error { reason: :missing | :invalid, .. } {}
     1 => io.rename(spare, path)
     2 => io.rename(spare, free)
     3 => io.remove(path)

@@ -5,6 +5,9 @@ import sim
 import server/scenarios { CommandResult, run_command, write_file }
 import ./model { Row }
 import ./model_report { Folder, Limit }
+import ./tests/helpers {
+  compare_files, file_of, headings, packed, refusal, write_groups, write_machines,
+}
 
 fn with_tool(scene: fn()) { scenarios.run(main, autostart: false, scene) }
 
@@ -91,21 +94,6 @@ test "a wrong command line or a missing file exits with 2" with scenarios {
   })
 }
 
-fn packed(input: Str) -> List<u8> {
-  var bytes = copy record.header.bytes
-  for line in input.lines() { bytes.extend(lines.parse(line).encode()) }
-  bytes
-}
-
-fn compare_files(baseline: [u8], canary: [u8]) -> CommandResult {
-  write_file("old/a.snap", baseline)
-  write_file("new/a.snap", canary)
-  run_command("compare old new")
-}
-
-// Leaves out the indented lines, which give the details.
-fn headings(stdout: Str) -> List<Str> { stdout.lines().filter(line => not line.starts_with(" ")) }
-
 test "compare gives every metric one verdict, from all of a folder's record files" with scenarios {
   with_tool(() => {
     unknown = model.encode([Row { id: 99, bits: [0xffff; 4] }])
@@ -162,10 +150,6 @@ test "a damaged file gives an error and no verdict" with scenarios {
   })
 }
 
-fn refusal(name: Str, message: Str) -> CommandResult {
-  CommandResult { exit_code: 2, stderr: "canary: {name}: {message}\n" }
-}
-
 test "a file that's cut inside any entry is refused, in either group" with scenarios {
   good = packed("api 10 50 0 100") + model.encode([Row { id: 99, bits: [0; 4] }]) + packed("")
   with_tool(() => {
@@ -196,7 +180,7 @@ test "joined files are refused at the first cut, and only if there's one" (seed:
   for _ in 0..=rng.below(4) {
     centers = List.filled_by(4, _ => draw_bits(edit rng))
     rows = draw_folder(edit rng, [1, 2, 6, 7], centers).rows
-    piece = concat([model.header, model.encode(rows)])
+    piece = file_of(rows)
     lost = if rows.is_empty() or rng.below(2) == 0 { 0 } else { 1 + rng.below(9) }
     joined.extend(piece[..piece.size - lost])
     all_rows.extend(rows)
@@ -393,9 +377,11 @@ test "each group needs as many records of a metric as were asked for" with scena
 
 test "a metric that's worse gets its lines too, in order, and still exits with 1" with scenarios {
   with_tool(() => {
-    write_file("old/a.snap", packed("api 20 70000 0 70000\ncache 2 8 0 32"))
-    write_file("new/a.snap", packed("api 70000 70000 0 70000"))
-    result = run_command("compare --min-records 1000 old new")
+    result = compare_files(
+      packed("api 20 70000 0 70000\ncache 2 8 0 32"),
+      packed("api 70000 70000 0 70000"),
+      "--min-records 1000",
+    )
     expect result.exit_code == 1 and result.stderr == ""
     expect result.stdout == """
       pages: indistinguishable (no records)
@@ -452,10 +438,7 @@ fn files_of(folder: Folder) -> List<List<Row>> {
 
 // Writes those files, and puts the ignored ones beside them.
 fn write_folder(name: Str, folder: Folder) {
-  for part, rows in files_of(folder) {
-    write_file("{name}/{part}.snap", concat([model.header, model.encode(rows)]))
-  }
-
+  for part, rows in files_of(folder) { write_file("{name}/{part}.snap", file_of(rows)) }
   for i in 0..folder.ignored_count { write_file("{name}/{i}.snap.old", packed("api 1 1 1 1")) }
 }
 
@@ -584,9 +567,7 @@ test "more names for a folder's files never change the report" (seed: u64) with 
 test "copies count apart, and a file that's in both folders counts once in each" with scenarios {
   row = Row { id: 2, bits: [0; 4] }
   with_tool(() => {
-    for name in ["old/a", "old/copy", "new/copy"] {
-      write_file("{name}.snap", concat([model.header, model.encode([row])]))
-    }
+    for name in ["old/a", "old/copy", "new/copy"] { write_file("{name}.snap", file_of([row])) }
 
     file_details.make_hard_link("old/a.snap", "new/a.snap")
     file_details.make_hard_link("old/a.snap", "new/b.snap")
@@ -623,19 +604,12 @@ test "the true change is rounded only once" with scenarios {
   )
 }
 
-fn compare_with(limits: Str, baseline: Str, canary: Str, options: Str = "") -> CommandResult {
-  write_file("limits.txt", limits)
-  write_file("old/a.snap", packed(baseline))
-  write_file("new/a.snap", packed(canary))
-  run_command("compare --tolerances limits.txt {options} old new")
-}
-
 test "a change within its tolerance passes, and the table shows the tolerance" with scenarios {
   with_tool(() => {
-    result = compare_with(
-      "# noise\napi median 1.5\n\n* median 1%\n  *   tail\t10%\napi errors 25%  +  0.0040\n* throughput 15%",
-      "api 20 80 0 1024\nlogin 8 80 0.0078125 100",
-      "api 21 84 0.00390625 896\nlogin 8 64 0.0078125 101",
+    result = compare_files(
+      packed("api 20 80 0 1024\nlogin 8 80 0.0078125 100"),
+      packed("api 21 84 0.00390625 896\nlogin 8 64 0.0078125 101"),
+      tolerances: "# noise\napi median 1.5\n\n* median 1%\n  *   tail\t10%\napi errors 25%  +  0.0040\n* throughput 15%",
     )
 
     expect result.exit_code == 0 and result.stderr == ""
@@ -664,10 +638,10 @@ test "a change within its tolerance passes, and the table shows the tolerance" w
 
 test "a loss beyond its tolerance is worse, and a metric's own line counts" with scenarios {
   with_tool(() => {
-    result = compare_with(
-      "* tail 10%\napi tail 2%\n* throughput 100\n",
-      "api 20 80 0 1024\ncache 2 8 0 1024",
-      "api 10 84 0 1024\ncache 2 8 0 896",
+    result = compare_files(
+      packed("api 20 80 0 1024\ncache 2 8 0 1024"),
+      packed("api 10 84 0 1024\ncache 2 8 0 896"),
+      tolerances: "* tail 10%\napi tail 2%\n* throughput 100\n",
     )
 
     expect result.exit_code == 1 and result.stderr == ""
@@ -696,11 +670,11 @@ test "a loss beyond its tolerance is worse, and a metric's own line counts" with
 
 test "a loss that may be beyond its tolerance can't be judged" with scenarios {
   with_tool(() => {
-    result = compare_with(
-      "api median 510\napi tail 500%\napi throughput 20%\nlogin median 25%\nlogin tail 25.1%\n",
-      "api 2048 70000 0 100\nlogin 80 80 0 100",
-      "api 2560 70000 0 80\nlogin 100 100 0 100",
+    result = compare_files(
+      packed("api 2048 70000 0 100\nlogin 80 80 0 100"),
+      packed("api 2560 70000 0 80\nlogin 100 100 0 100"),
       "--min-records 2",
+      tolerances: "api median 510\napi tail 500%\napi throughput 20%\nlogin median 25%\nlogin tail 25.1%\n",
     )
 
     expect result.exit_code == 3 and result.stderr == ""
@@ -735,10 +709,10 @@ test "a loss that may be beyond its tolerance can't be judged" with scenarios {
 
 test "a measure that's cleared gets no overflow line" with scenarios {
   with_tool(() => {
-    result = compare_with(
-      "* tail 30%\n* errors 10%\n",
-      "api 20 80 0 100\napi 20 70000 0 100",
-      "api 20 40960 0 100",
+    result = compare_files(
+      packed("api 20 80 0 100\napi 20 70000 0 100"),
+      packed("api 20 40960 0 100"),
+      tolerances: "* tail 30%\n* errors 10%\n",
     )
 
     expect result.exit_code == 0 and result.stderr == ""
@@ -762,10 +736,10 @@ test "a measure that's cleared gets no overflow line" with scenarios {
 
 test "a tolerance is taken exactly" with scenarios {
   with_tool(() => {
-    result = compare_with(
-      "api median 509.99999999999999999\napi tail 513.5\n",
-      "api 2048 2048 0 100",
-      "api 2560 2560 0 100",
+    result = compare_files(
+      packed("api 2048 2048 0 100"),
+      packed("api 2560 2560 0 100"),
+      tolerances: "api median 509.99999999999999999\napi tail 513.5\n",
     )
 
     expect result.exit_code == 1 and result.stderr == ""
@@ -789,14 +763,17 @@ test "a tolerance is taken exactly" with scenarios {
 }
 
 test "a bad or unreadable file of tolerances gives an error and no report" with scenarios {
-  api = "api 20 80 0 100"
+  api = packed("api 20 80 0 100")
   with_tool(() => {
-    expect compare_with("* tail 10%\n# again\napi tail 5\n* tail 10%\n", api, api)
+    expect compare_files(api, api, tolerances: "* tail 10%\n# again\napi tail 5\n* tail 10%\n")
       == refusal("limits.txt", "line 4: a second tolerance for the same metric and measure")
-    expect compare_with("\u{feff}* tail 1\r\n\r\napi p99 1\r\nweb tail 1", api, api) == refusal(
+
+    limits = "\u{feff}* tail 1\r\n\r\napi p99 1\r\nweb tail 1"
+    expect compare_files(api, api, tolerances: limits) == refusal(
       "limits.txt",
       "line 3: the measure must be one of median, tail, errors, throughput",
     )
+
     expect run_command("compare --tolerances gone old new")
       == refusal("\"gone\"", "no such file or folder")
     expect run_command("compare --tolerances old old new") == refusal("\"old\"", "it's a folder")
@@ -805,7 +782,7 @@ test "a bad or unreadable file of tolerances gives an error and no report" with 
 
 test "an empty file of tolerances only adds the column" with scenarios {
   with_tool(() => {
-    result = compare_with("", "api 20 80 0 100", "api 20 81 0 100")
+    result = compare_files(packed("api 20 80 0 100"), packed("api 20 81 0 100"), tolerances: "")
     expect result.exit_code == 1
     expect result.stdout.lines()[4].ends_with("+1.0625          0  worse")
   })
@@ -852,11 +829,6 @@ test "the whole report matches the model's, with drawn tolerances" (seed: u64) w
       expect_report(baseline, canary, 1 + rng.below(2), draw_limits(edit rng, centers))
     }
   })
-}
-
-// Writes a file for each machine's lines.
-fn write_machines(machines: [Str]) {
-  for i, text in machines { write_file("old/{i}.snap", packed(text)) }
 }
 
 test "suggest prints an amount above each spread, and counts what it skipped" with scenarios {
@@ -972,14 +944,12 @@ test "damage is refused at the same byte, whether or not it's in a warm-up" with
   good = packed(warm_api.repeat(2))
   not_a_number = model.encode([Row { id: 2, bits: [0x7e00, 0, 0, 0] }])
   with_tool(() => {
-    write_file("old/a.snap", good)
     for (bytes, message) in [
       (good + not_a_number, "byte 30: a number that can't be a measurement"),
       (good[..29] + good, "byte 20: an incomplete record"),
     ] {
-      write_file("new/a.snap", bytes)
       for length in 0..5 {
-        expect run_command("compare --warm-up {length} old new") == refusal("new/a.snap", message)
+        expect compare_files(good, bytes, "--warm-up {length}") == refusal("new/a.snap", message)
       }
     }
   })
@@ -1065,7 +1035,7 @@ test "a warm-up, however slow, only shows if it took all of a metric" (seed: u64
         ("slow", redraw_warm_up(edit rng, rows, length)),
         ("cut", model.remaining(rows, length)),
       ] {
-        write_file("{folder}/{machine}.snap", concat([model.header, model.encode(written)]))
+        write_file("{folder}/{machine}.snap", file_of(written))
       }
     }
 
@@ -1125,12 +1095,11 @@ test "each file has its own warm-up, and an infinity in one raises no doubt" wit
 
 test "each metric has its own warm-up, and a regression after it is still worse" with scenarios {
   with_tool(() => {
-    write_file("old/a.snap", packed((warm_api + warm_login).repeat(2)))
-    write_file(
-      "new/c.snap",
+    result = compare_files(
+      packed((warm_api + warm_login).repeat(2)),
       packed(cold_api + warm_api.repeat(2) + cold_login + "login 10 32 0 64"),
+      "--warm-up 1",
     )
-    result = run_command("compare --warm-up 1 old new")
     expect result.exit_code == 1 and result.stderr == ""
     expect result.stdout == """
       pages: indistinguishable (no records)
@@ -1158,18 +1127,14 @@ test "each metric has its own warm-up, and a regression after it is still worse"
 
 test "a header doesn't start a warm-up again, and unknown ids are no part of one" with scenarios {
   with_tool(() => {
-    write_file(
-      "old/a.snap",
+    result = compare_files(
       packed("") + model.encode([Row { id: 7, bits: [0; 4] }]) + packed(warm_api.repeat(3))[10..],
-    )
-    write_file(
-      "new/c.snap",
       packed("")
         + model.encode([Row { id: 9, bits: [0; 4] }; 2])
         + packed(cold_api)[10..]
         + packed(cold_api + "api 16 80 0 1024"),
+      "--warm-up 2",
     )
-    result = run_command("compare --warm-up 2 old new")
     expect result.exit_code == 0 and result.stderr == ""
     expect result.stdout == """
       pages: indistinguishable (no records)
@@ -1192,9 +1157,7 @@ test "a header doesn't start a warm-up again, and unknown ids are no part of one
 
 test "a warm-up of 0 only adds its line" with scenarios {
   with_tool(() => {
-    write_file("old/a.snap", packed(warm_api.repeat(2)))
-    write_file("new/c.snap", packed(cold_api + warm_api))
-    result = run_command("compare --warm-up 0 old new")
+    result = compare_files(packed(warm_api.repeat(2)), packed(cold_api + warm_api), "--warm-up 0")
     expect result.exit_code == 1 and result.stderr == ""
     expect result.stdout == """
       pages: indistinguishable (no records)
@@ -1217,10 +1180,12 @@ test "a warm-up of 0 only adds its line" with scenarios {
 
 test "tolerances and the least number of records go by what remains" with scenarios {
   with_tool(() => {
-    write_file("old/a.snap", packed(warm_api.repeat(4)))
-    write_file("new/c.snap", packed(cold_api + "api 21 80 0 1024\n".repeat(2)))
-    write_file("limits.txt", "* median 10%\n")
-    result = run_command("compare --warm-up 1 --tolerances limits.txt --min-records 3 old new")
+    result = compare_files(
+      packed(warm_api.repeat(4)),
+      packed(cold_api + "api 21 80 0 1024\n".repeat(2)),
+      "--warm-up 1 --min-records 3",
+      tolerances: "* median 10%\n",
+    )
     expect result.exit_code == 3 and result.stderr == ""
     expect result.stdout == """
       pages: indistinguishable (no records)
@@ -1244,9 +1209,11 @@ test "tolerances and the least number of records go by what remains" with scenar
 
 test "a canary doesn't pass if its warm-up was all that it had of a metric" with scenarios {
   with_tool(() => {
-    write_file("old/a.snap", packed(warm_api.repeat(4) + warm_login.repeat(4)))
-    write_file("new/c.snap", packed(cold_api.repeat(2) + cold_login.repeat(3) + warm_login))
-    result = run_command("compare --warm-up 3 old new")
+    result = compare_files(
+      packed(warm_api.repeat(4) + warm_login.repeat(4)),
+      packed(cold_api.repeat(2) + cold_login.repeat(3) + warm_login),
+      "--warm-up 3",
+    )
     expect result.exit_code == 3 and result.stderr == ""
     expect result.stdout == """
       pages: indistinguishable (no records)
@@ -1273,9 +1240,11 @@ const steady_login = "login 20 80 0 5\n"
 test "a canary doesn't pass if the warm-up took all of a metric in both groups" with scenarios {
   failing_login = "login 896 3072 1 5\n"
   with_tool(() => {
-    write_file("old/a.snap", packed((steady_api + steady_login).repeat(2) + steady_api.repeat(2)))
-    write_file("new/a.snap", packed((steady_api + failing_login + steady_api).repeat(2)))
-    result = run_command("compare --warm-up 2 --min-records 2 old new")
+    result = compare_files(
+      packed((steady_api + steady_login).repeat(2) + steady_api.repeat(2)),
+      packed((steady_api + failing_login + steady_api).repeat(2)),
+      "--warm-up 2 --min-records 2",
+    )
     expect result.exit_code == 3 and result.stderr == ""
     expect result.stdout == """
       pages: indistinguishable (no records)
@@ -1298,8 +1267,7 @@ test "a canary doesn't pass if the warm-up took all of a metric in both groups" 
 
 test "a metric that the warm-up took stops a pass, even if only one group had it" with scenarios {
   with_tool(() => {
-    write_file("old/a.snap", packed(steady_api + steady_login + steady_api))
-    write_file("new/a.snap", packed(steady_api.repeat(2)))
+    write_groups(packed(steady_api + steady_login + steady_api), packed(steady_api.repeat(2)))
     for (folders, left_out) in [("old new", "2 baseline, 1"), ("new old", "1 baseline, 2")] {
       result = run_command("compare --warm-up 1 {folders}")
       expect result.exit_code == 3 and result.stderr == ""
@@ -1319,9 +1287,11 @@ test "a metric that the warm-up took stops a pass, even if only one group had it
 
 test "a canary that's worse still exits with 1 if the warm-up took another metric" with scenarios {
   with_tool(() => {
-    write_file("old/a.snap", packed(steady_api.repeat(2) + steady_login.repeat(2)))
-    write_file("new/a.snap", packed(steady_api + "api 40 80 0 32\ncache 1 2 0 5\n" + steady_login))
-    result = run_command("compare --warm-up 1 old new")
+    result = compare_files(
+      packed(steady_api.repeat(2) + steady_login.repeat(2)),
+      packed(steady_api + "api 40 80 0 32\ncache 1 2 0 5\n" + steady_login),
+      "--warm-up 1",
+    )
     expect result.exit_code == 1 and result.stderr == ""
     expect headings(result.stdout) == [
       "pages: indistinguishable (no records)",
@@ -1581,8 +1551,7 @@ test "a file that moves between the two folders counts in just one of them" with
 
 test "a second file of tolerances doesn't replace the first" with scenarios {
   with_tool(() => {
-    write_file("old/a.snap", packed(steady_api))
-    write_file("new/a.snap", packed("api 25 80 0 32"))
+    write_groups(packed(steady_api), packed("api 25 80 0 32"))
     write_file("a.txt", "api median 1\n")
     write_file("b.txt", "* median 50%\n")
     result = run_command("compare --tolerances a.txt --tolerances b.txt old new")
@@ -1612,13 +1581,13 @@ test "no option can be given twice, even with the same value" with scenarios {
 }
 
 test "a forgotten % doesn't turn off the check on errors" with scenarios {
-  (healthy, failing) = ("api 20 80 0 32", "api 20 80 1 32")
+  (healthy, failing) = (packed("api 20 80 0 32"), packed("api 20 80 1 32"))
   with_tool(() => {
-    expect compare_with("api errors 25\n", healthy, failing)
+    expect compare_files(healthy, failing, tolerances: "api errors 25\n")
       == refusal("limits.txt", "line 1: an amount for errors must be below 1")
 
     limits = "api median 25\nlogin errors 250% + 0.99999999999999999\n* errors 10% + 1.0\n"
-    expect compare_with(limits, healthy, "api 20 80 0.5 32")
+    expect compare_files(healthy, packed("api 20 80 0.5 32"), tolerances: limits)
       == refusal("limits.txt", "line 3: an amount for errors must be below 1")
   })
 }
@@ -1670,12 +1639,14 @@ test "compare accepts what suggest prints, and it never passes total failure" (s
         bits: [draw_bits(edit rng), draw_bits(edit rng), errors, draw_bits(edit rng)],
       }
 
-      write_file("fleet/{machine}.snap", concat([model.header, model.encode([row])]))
+      write_file("fleet/{machine}.snap", file_of([row]))
     }
 
     suggested = run_command("suggest fleet")
     expect suggested.exit_code == if suggested.stdout.contains("#") { 3 } else { 0 }
-    expect compare_with(suggested.stdout, steady_api, steady_api).exit_code == 0
-    expect compare_with(suggested.stdout, steady_api, "api 20 80 1 32").exit_code == 1
+
+    (healthy, failing) = (packed(steady_api), packed("api 20 80 1 32"))
+    expect compare_files(healthy, healthy, tolerances: suggested.stdout).exit_code == 0
+    expect compare_files(healthy, failing, tolerances: suggested.stdout).exit_code == 1
   })
 }

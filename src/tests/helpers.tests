@@ -1,0 +1,46 @@
+// What the tests of whole commands share. They call these inside main.tests' `with_tool`.
+import server/scenarios { CommandResult, run_command, write_file }
+import ../lines
+import ../model { Row }
+import ../record
+
+// Returns the file that `pack` would write for these lines.
+pub fn packed(input: Str) -> List<u8> {
+  var bytes = copy record.header.bytes
+  for line in input.lines() { bytes.extend(lines.parse(line).encode()) }
+  bytes
+}
+
+pub fn file_of(rows: [Row]) -> List<u8> { concat([model.header, model.encode(rows)]) }
+
+// Writes a file to old/ for each machine's lines.
+pub fn write_machines(machines: [Str]) {
+  for i, text in machines { write_file("old/{i}.snap", packed(text)) }
+}
+
+pub fn write_groups(baseline: [u8], canary: [u8]) {
+  write_file("old/a.snap", baseline)
+  write_file("new/a.snap", canary)
+}
+
+// Writes those two files, and any file of tolerances, and compares old/ with new/.
+pub fn compare_files(
+  baseline: [u8],
+  canary: [u8],
+  options: Str = "",
+  tolerances: Str? = none,
+) -> CommandResult {
+  write_groups(baseline, canary)
+  text = tolerances else return run_command("compare {options} old new")
+  write_file("limits.txt", text)
+  run_command("compare --tolerances limits.txt {options} old new")
+}
+
+pub fn refusal(name: Str, message: Str) -> CommandResult {
+  CommandResult { exit_code: 2, stderr: "canary: {name}: {message}\n" }
+}
+
+// Leaves out the indented lines, which give the details.
+pub fn headings(stdout: Str) -> List<Str> {
+  stdout.lines().filter(line => not line.starts_with(" "))
+}

@@ -6,7 +6,8 @@ import server/scenarios { CommandResult, run_command, write_file }
 import ./model { Row }
 import ./model_report { Folder, Limit }
 import ./tests/helpers {
-  compare_files, file_of, headings, packed, refusal, write_groups, write_machines,
+  compare_files, file_of, headings, packed, printed_report, refusal, without_details, write_groups,
+  write_machines,
 }
 
 fn with_tool(scene: fn()) { scenarios.run(main, autostart: false, scene) }
@@ -104,17 +105,15 @@ test "compare gives every metric one verdict, from all of a folder's record file
       packed("pages 9 50 0 100\napi 10 60 0 100\nlogin 10.001 50 0 100\nsearch 1 1 0 1") + unknown,
     )
 
-    expect result.exit_code == 1 and result.stderr == ""
-    expect headings(result.stdout) == [
-      "pages: better (records: 1 baseline, 1 canary)",
-      "api: worse (records: 2 baseline, 1 canary)",
-      "login: indistinguishable (records: 1 baseline, 1 canary)",
-      "search: indistinguishable (no baseline records)",
-      "database: indistinguishable (no records)",
-      "cache: indistinguishable (no canary records)",
-      "records skipped for an unknown metric id: 0 baseline, 1 canary",
-      "files and folders ignored for not ending in .snap: 0 baseline, 1 canary",
-    ]
+    expect without_details(result) == printed_report(1, """
+      pages: better (records: 1 baseline, 1 canary)
+      api: worse (records: 2 baseline, 1 canary)
+      login: indistinguishable (records: 1 baseline, 1 canary)
+      search: indistinguishable (no baseline records)
+      cache: indistinguishable (no canary records)
+      records skipped for an unknown metric id: 0 baseline, 1 canary
+      files and folders ignored for not ending in .snap: 0 baseline, 1 canary
+      """)
   })
 }
 
@@ -281,9 +280,7 @@ test "one overflow in the baseline doesn't let a slower canary pass" with scenar
       packed("api 20 8192 0 32\n".repeat(2)),
     )
 
-    expect result.exit_code == 3 and result.stderr == ""
-    expect result.stdout == """
-      pages: indistinguishable (no records)
+    expect result == printed_report(3, """
       api: indistinguishable (records: 10 baseline, 2 canary)
         mean of              baseline  canary               true change  verdict
         median latency (ms)        20      20    -0.015625 to +0.015625  indistinguishable
@@ -291,21 +288,15 @@ test "one overflow in the baseline doesn't let a slower canary pass" with scenar
         error rate                  0       0  -2.9802e-8 to +2.9802e-8  indistinguishable
         throughput (req/s)         32      32    -0.023438 to +0.023438  indistinguishable
         overflow: can't judge tail latency (ms)
-      login: indistinguishable (no records)
-      search: indistinguishable (no records)
-      database: indistinguishable (no records)
-      cache: indistinguishable (no records)
       records skipped for an unknown metric id: 0 baseline, 0 canary
-
-      """
+      """)
   })
 }
 
 test "a metric that's better doesn't pass while an overflow hides one measure" with scenarios {
   with_tool(() => {
     result = compare_files(packed("api 20 80 0 70000"), packed("api 8 80 0 70000"))
-    expect result.exit_code == 3
-    expect result.stdout.lines()[1..9].join("\n") == """
+    expect result == printed_report(3, """
       api: better (records: 1 baseline, 1 canary)
         mean of              baseline   canary               true change  verdict
         median latency (ms)        20        8         -12.01 to -11.988  better
@@ -313,8 +304,8 @@ test "a metric that's better doesn't pass while an overflow hides one measure" w
         error rate                  0        0  -2.9802e-8 to +2.9802e-8  indistinguishable
         throughput (req/s)    >=65520  >=65520              -inf to +inf  indistinguishable
         overflow: can't judge throughput (req/s)
-      login: indistinguishable (no records)
-      """
+      records skipped for an unknown metric id: 0 baseline, 0 canary
+      """)
   })
 }
 
@@ -325,16 +316,15 @@ test "a measure that's better in spite of an overflow passes" with scenarios {
       packed("api 20 80 0 32\napi 20 80 0 70000"),
     )
 
-    expect result.exit_code == 0
-    expect result.stdout.lines()[1..8].join("\n") == """
+    expect result == printed_report(0, """
       api: better (records: 2 baseline, 2 canary)
         mean of              baseline   canary               true change  verdict
         median latency (ms)        20       20    -0.015625 to +0.015625  indistinguishable
         tail latency (ms)     >=32800       80            -inf to -32720  better
         error rate                  0        0  -2.9802e-8 to +2.9802e-8  indistinguishable
         throughput (req/s)         32  >=32776            +32744 to +inf  better
-      login: indistinguishable (no records)
-      """
+      records skipped for an unknown metric id: 0 baseline, 0 canary
+      """)
   })
 }
 
@@ -346,9 +336,7 @@ test "each group needs as many records of a metric as were asked for" with scena
     write_file("old/b.snap", packed(api + login))
     write_file("new/c.snap", packed(api.repeat(2) + login.repeat(3)) + unknown)
     result = run_command("compare --min-records 3 old new")
-    expect result.exit_code == 3 and result.stderr == ""
-    expect result.stdout == """
-      pages: indistinguishable (no records)
+    expect result == printed_report(3, """
       api: indistinguishable (records: 3 baseline, 2 canary)
         mean of              baseline  canary               true change  verdict
         median latency (ms)        20      20    -0.015625 to +0.015625  indistinguishable
@@ -362,12 +350,8 @@ test "each group needs as many records of a metric as were asked for" with scena
         tail latency (ms)           8       8  -0.0058594 to +0.0058594  indistinguishable
         error rate                  0       0  -2.9802e-8 to +2.9802e-8  indistinguishable
         throughput (req/s)         32      32    -0.023438 to +0.023438  indistinguishable
-      search: indistinguishable (no records)
-      database: indistinguishable (no records)
-      cache: indistinguishable (no records)
       records skipped for an unknown metric id: 0 baseline, 1 canary
-
-      """
+      """)
 
     expect run_command("compare --min-records 2 old new") == CommandResult {
       stdout: result.stdout.replace("  too few records: each group needs 3\n", ""),
@@ -382,9 +366,7 @@ test "a metric that's worse gets its lines too, in order, and still exits with 1
       packed("api 70000 70000 0 70000"),
       "--min-records 1000",
     )
-    expect result.exit_code == 1 and result.stderr == ""
-    expect result.stdout == """
-      pages: indistinguishable (no records)
+    expect result == printed_report(1, """
       api: worse (records: 1 baseline, 1 canary)
         mean of              baseline   canary               true change  verdict
         median latency (ms)        20  >=65520            +65500 to +inf  worse
@@ -394,13 +376,9 @@ test "a metric that's worse gets its lines too, in order, and still exits with 1
         too few records: each group needs 1,000
         overflow: can't judge tail latency (ms)
         overflow: can't judge throughput (req/s)
-      login: indistinguishable (no records)
-      search: indistinguishable (no records)
-      database: indistinguishable (no records)
       cache: indistinguishable (no canary records)
       records skipped for an unknown metric id: 0 baseline, 0 canary
-
-      """
+      """)
   })
 }
 
@@ -612,9 +590,7 @@ test "a change within its tolerance passes, and the table shows the tolerance" w
       tolerances: "# noise\napi median 1.5\n\n* median 1%\n  *   tail\t10%\napi errors 25%  +  0.0040\n* throughput 15%",
     )
 
-    expect result.exit_code == 0 and result.stderr == ""
-    expect result.stdout == """
-      pages: indistinguishable (no records)
+    expect result == printed_report(0, """
       api: indistinguishable (records: 1 baseline, 1 canary)
         mean of              baseline     canary               true change     tolerance  verdict
         median latency (ms)        20         21       +0.98438 to +1.0156           1.5  indistinguishable
@@ -627,12 +603,8 @@ test "a change within its tolerance passes, and the table shows the tolerance" w
         tail latency (ms)           80         64            -16.047 to -15.938        10%  better
         error rate           0.0078125  0.0078125  -0.000005722 to +0.000005722          0  indistinguishable
         throughput (req/s)         100        101            +0.9375 to +1.0625        15%  indistinguishable
-      search: indistinguishable (no records)
-      database: indistinguishable (no records)
-      cache: indistinguishable (no records)
       records skipped for an unknown metric id: 0 baseline, 0 canary
-
-      """
+      """)
   })
 }
 
@@ -644,18 +616,13 @@ test "a loss beyond its tolerance is worse, and a metric's own line counts" with
       tolerances: "* tail 10%\napi tail 2%\n* throughput 100\n",
     )
 
-    expect result.exit_code == 1 and result.stderr == ""
-    expect result.stdout == """
-      pages: indistinguishable (no records)
+    expect result == printed_report(1, """
       api: worse (records: 1 baseline, 1 canary)
         mean of              baseline  canary               true change  tolerance  verdict
         median latency (ms)        20      10        -10.012 to -9.9883          0  better
         tail latency (ms)          80      84        +3.9375 to +4.0625         2%  worse
         error rate                  0       0  -2.9802e-8 to +2.9802e-8          0  indistinguishable
         throughput (req/s)       1024    1024            -0.75 to +0.75        100  indistinguishable
-      login: indistinguishable (no records)
-      search: indistinguishable (no records)
-      database: indistinguishable (no records)
       cache: worse (records: 1 baseline, 1 canary)
         mean of              baseline  canary               true change  tolerance  verdict
         median latency (ms)         2       2  -0.0014648 to +0.0014648          0  indistinguishable
@@ -663,8 +630,7 @@ test "a loss beyond its tolerance is worse, and a metric's own line counts" with
         error rate                  0       0  -2.9802e-8 to +2.9802e-8          0  indistinguishable
         throughput (req/s)       1024     896         -128.75 to -127.5        100  worse
       records skipped for an unknown metric id: 0 baseline, 0 canary
-
-      """
+      """)
   })
 }
 
@@ -677,9 +643,7 @@ test "a loss that may be beyond its tolerance can't be judged" with scenarios {
       tolerances: "api median 510\napi tail 500%\napi throughput 20%\nlogin median 25%\nlogin tail 25.1%\n",
     )
 
-    expect result.exit_code == 3 and result.stderr == ""
-    expect result.stdout == """
-      pages: indistinguishable (no records)
+    expect result == printed_report(3, """
       api: indistinguishable (records: 1 baseline, 1 canary)
         mean of              baseline   canary               true change  tolerance  verdict
         median latency (ms)      2048     2560            +510 to +513.5        510  indistinguishable
@@ -698,12 +662,8 @@ test "a loss that may be beyond its tolerance can't be judged" with scenarios {
         throughput (req/s)        100     100        -0.0625 to +0.0625          0  indistinguishable
         too few records: each group needs 2
         rounding: can't judge median latency (ms)
-      search: indistinguishable (no records)
-      database: indistinguishable (no records)
-      cache: indistinguishable (no records)
       records skipped for an unknown metric id: 0 baseline, 0 canary
-
-      """
+      """)
   })
 }
 
@@ -715,22 +675,15 @@ test "a measure that's cleared gets no overflow line" with scenarios {
       tolerances: "* tail 30%\n* errors 10%\n",
     )
 
-    expect result.exit_code == 0 and result.stderr == ""
-    expect result.stdout == """
-      pages: indistinguishable (no records)
+    expect result == printed_report(0, """
       api: indistinguishable (records: 2 baseline, 1 canary)
         mean of              baseline  canary               true change  tolerance  verdict
         median latency (ms)        20      20    -0.015625 to +0.015625          0  indistinguishable
         tail latency (ms)     >=32800   40960             -inf to +8176        30%  indistinguishable
         error rate                  0       0  -2.9802e-8 to +2.9802e-8        10%  indistinguishable
         throughput (req/s)        100     100        -0.0625 to +0.0625          0  indistinguishable
-      login: indistinguishable (no records)
-      search: indistinguishable (no records)
-      database: indistinguishable (no records)
-      cache: indistinguishable (no records)
       records skipped for an unknown metric id: 0 baseline, 0 canary
-
-      """
+      """)
   })
 }
 
@@ -742,9 +695,7 @@ test "a tolerance is taken exactly" with scenarios {
       tolerances: "api median 509.99999999999999999\napi tail 513.5\n",
     )
 
-    expect result.exit_code == 1 and result.stderr == ""
-    expect result.stdout == """
-      pages: indistinguishable (no records)
+    expect result == printed_report(1, """
       api: worse (records: 1 baseline, 1 canary)
         mean of              baseline  canary               true change              tolerance  verdict
         median latency (ms)      2048    2560            +510 to +513.5  509.99999999999999999  worse
@@ -752,13 +703,8 @@ test "a tolerance is taken exactly" with scenarios {
         error rate                  0       0  -2.9802e-8 to +2.9802e-8                      0  indistinguishable
         throughput (req/s)        100     100        -0.0625 to +0.0625                      0  indistinguishable
         rounding: can't judge tail latency (ms)
-      login: indistinguishable (no records)
-      search: indistinguishable (no records)
-      database: indistinguishable (no records)
-      cache: indistinguishable (no records)
       records skipped for an unknown metric id: 0 baseline, 0 canary
-
-      """
+      """)
   })
 }
 
@@ -1073,23 +1019,16 @@ test "each file has its own warm-up, and an infinity in one raises no doubt" wit
     write_file("new/c.snap", packed("api 80 70000 0.125 512\n" + cold_api + warm_api))
     write_file("new/d.snap", packed(cold_api.repeat(2) + warm_api.repeat(2)))
     result = run_command("compare --warm-up 2 old new")
-    expect result.exit_code == 0 and result.stderr == ""
-    expect result.stdout == """
-      pages: indistinguishable (no records)
+    expect result == printed_report(0, """
       api: indistinguishable (records: 2 baseline, 3 canary)
         mean of              baseline  canary               true change  verdict
         median latency (ms)        20      20    -0.015625 to +0.015625  indistinguishable
         tail latency (ms)          80      80        -0.0625 to +0.0625  indistinguishable
         error rate                  0       0  -2.9802e-8 to +2.9802e-8  indistinguishable
         throughput (req/s)       1024    1024            -0.75 to +0.75  indistinguishable
-      login: indistinguishable (no records)
-      search: indistinguishable (no records)
-      database: indistinguishable (no records)
-      cache: indistinguishable (no records)
       records skipped for an unknown metric id: 0 baseline, 0 canary
       records left out for warm-up: 4 baseline, 4 canary
-
-      """
+      """)
   })
 }
 
@@ -1100,9 +1039,7 @@ test "each metric has its own warm-up, and a regression after it is still worse"
       packed(cold_api + warm_api.repeat(2) + cold_login + "login 10 32 0 64"),
       "--warm-up 1",
     )
-    expect result.exit_code == 1 and result.stderr == ""
-    expect result.stdout == """
-      pages: indistinguishable (no records)
+    expect result == printed_report(1, """
       api: indistinguishable (records: 1 baseline, 2 canary)
         mean of              baseline  canary               true change  verdict
         median latency (ms)        20      20    -0.015625 to +0.015625  indistinguishable
@@ -1115,13 +1052,9 @@ test "each metric has its own warm-up, and a regression after it is still worse"
         tail latency (ms)          32      32    -0.023438 to +0.023438  indistinguishable
         error rate                  0       0  -2.9802e-8 to +2.9802e-8  indistinguishable
         throughput (req/s)         64      64    -0.046875 to +0.046875  indistinguishable
-      search: indistinguishable (no records)
-      database: indistinguishable (no records)
-      cache: indistinguishable (no records)
       records skipped for an unknown metric id: 0 baseline, 0 canary
       records left out for warm-up: 2 baseline, 2 canary
-
-      """
+      """)
   })
 }
 
@@ -1135,46 +1068,32 @@ test "a header doesn't start a warm-up again, and unknown ids are no part of one
         + packed(cold_api + "api 16 80 0 1024"),
       "--warm-up 2",
     )
-    expect result.exit_code == 0 and result.stderr == ""
-    expect result.stdout == """
-      pages: indistinguishable (no records)
+    expect result == printed_report(0, """
       api: better (records: 1 baseline, 1 canary)
         mean of              baseline  canary               true change  verdict
         median latency (ms)        20      16        -4.0117 to -3.9844  better
         tail latency (ms)          80      80        -0.0625 to +0.0625  indistinguishable
         error rate                  0       0  -2.9802e-8 to +2.9802e-8  indistinguishable
         throughput (req/s)       1024    1024            -0.75 to +0.75  indistinguishable
-      login: indistinguishable (no records)
-      search: indistinguishable (no records)
-      database: indistinguishable (no records)
-      cache: indistinguishable (no records)
       records skipped for an unknown metric id: 1 baseline, 2 canary
       records left out for warm-up: 2 baseline, 2 canary
-
-      """
+      """)
   })
 }
 
 test "a warm-up of 0 only adds its line" with scenarios {
   with_tool(() => {
     result = compare_files(packed(warm_api.repeat(2)), packed(cold_api + warm_api), "--warm-up 0")
-    expect result.exit_code == 1 and result.stderr == ""
-    expect result.stdout == """
-      pages: indistinguishable (no records)
+    expect result == printed_report(1, """
       api: worse (records: 2 baseline, 2 canary)
         mean of              baseline  canary             true change  verdict
         median latency (ms)        20      50      +29.973 to +30.027  worse
         tail latency (ms)          80     168      +87.922 to +88.109  worse
         error rate                  0  0.0625  +0.062485 to +0.062531  worse
         throughput (req/s)       1024     768      -256.69 to -255.38  worse
-      login: indistinguishable (no records)
-      search: indistinguishable (no records)
-      database: indistinguishable (no records)
-      cache: indistinguishable (no records)
       records skipped for an unknown metric id: 0 baseline, 0 canary
       records left out for warm-up: 0 baseline, 0 canary
-
-      """
+      """)
   })
 }
 
@@ -1186,9 +1105,7 @@ test "tolerances and the least number of records go by what remains" with scenar
       "--warm-up 1 --min-records 3",
       tolerances: "* median 10%\n",
     )
-    expect result.exit_code == 3 and result.stderr == ""
-    expect result.stdout == """
-      pages: indistinguishable (no records)
+    expect result == printed_report(3, """
       api: indistinguishable (records: 3 baseline, 2 canary)
         mean of              baseline  canary               true change  tolerance  verdict
         median latency (ms)        20      21       +0.98438 to +1.0156        10%  indistinguishable
@@ -1196,14 +1113,9 @@ test "tolerances and the least number of records go by what remains" with scenar
         error rate                  0       0  -2.9802e-8 to +2.9802e-8          0  indistinguishable
         throughput (req/s)       1024    1024            -0.75 to +0.75          0  indistinguishable
         too few records: each group needs 3
-      login: indistinguishable (no records)
-      search: indistinguishable (no records)
-      database: indistinguishable (no records)
-      cache: indistinguishable (no records)
       records skipped for an unknown metric id: 0 baseline, 0 canary
       records left out for warm-up: 1 baseline, 1 canary
-
-      """
+      """)
   })
 }
 
@@ -1214,9 +1126,7 @@ test "a canary doesn't pass if its warm-up was all that it had of a metric" with
       packed(cold_api.repeat(2) + cold_login.repeat(3) + warm_login),
       "--warm-up 3",
     )
-    expect result.exit_code == 3 and result.stderr == ""
-    expect result.stdout == """
-      pages: indistinguishable (no records)
+    expect result == printed_report(3, """
       api: indistinguishable (no canary records)
       login: indistinguishable (records: 1 baseline, 1 canary)
         mean of              baseline  canary               true change  verdict
@@ -1224,13 +1134,9 @@ test "a canary doesn't pass if its warm-up was all that it had of a metric" with
         tail latency (ms)          32      32    -0.023438 to +0.023438  indistinguishable
         error rate                  0       0  -2.9802e-8 to +2.9802e-8  indistinguishable
         throughput (req/s)         64      64    -0.046875 to +0.046875  indistinguishable
-      search: indistinguishable (no records)
-      database: indistinguishable (no records)
-      cache: indistinguishable (no records)
       records skipped for an unknown metric id: 0 baseline, 0 canary
       records left out for warm-up: 6 baseline, 5 canary
-
-      """
+      """)
   })
 }
 
@@ -1245,9 +1151,7 @@ test "a canary doesn't pass if the warm-up took all of a metric in both groups" 
       packed((steady_api + failing_login + steady_api).repeat(2)),
       "--warm-up 2 --min-records 2",
     )
-    expect result.exit_code == 3 and result.stderr == ""
-    expect result.stdout == """
-      pages: indistinguishable (no records)
+    expect result == printed_report(3, """
       api: indistinguishable (records: 2 baseline, 2 canary)
         mean of              baseline  canary               true change  verdict
         median latency (ms)        20      20    -0.015625 to +0.015625  indistinguishable
@@ -1255,13 +1159,9 @@ test "a canary doesn't pass if the warm-up took all of a metric in both groups" 
         error rate                  0       0  -2.9802e-8 to +2.9802e-8  indistinguishable
         throughput (req/s)         32      32    -0.023438 to +0.023438  indistinguishable
       login: indistinguishable (no records after warm-up)
-      search: indistinguishable (no records)
-      database: indistinguishable (no records)
-      cache: indistinguishable (no records)
       records skipped for an unknown metric id: 0 baseline, 0 canary
       records left out for warm-up: 4 baseline, 4 canary
-
-      """
+      """)
   })
 }
 
@@ -1270,17 +1170,12 @@ test "a metric that the warm-up took stops a pass, even if only one group had it
     write_groups(packed(steady_api + steady_login + steady_api), packed(steady_api.repeat(2)))
     for (folders, left_out) in [("old new", "2 baseline, 1"), ("new old", "1 baseline, 2")] {
       result = run_command("compare --warm-up 1 {folders}")
-      expect result.exit_code == 3 and result.stderr == ""
-      expect headings(result.stdout) == [
-        "pages: indistinguishable (no records)",
-        "api: indistinguishable (records: 1 baseline, 1 canary)",
-        "login: indistinguishable (no records after warm-up)",
-        "search: indistinguishable (no records)",
-        "database: indistinguishable (no records)",
-        "cache: indistinguishable (no records)",
-        "records skipped for an unknown metric id: 0 baseline, 0 canary",
-        "records left out for warm-up: {left_out} canary",
-      ]
+      expect without_details(result) == printed_report(3, """
+        api: indistinguishable (records: 1 baseline, 1 canary)
+        login: indistinguishable (no records after warm-up)
+        records skipped for an unknown metric id: 0 baseline, 0 canary
+        records left out for warm-up: {left_out} canary
+        """)
     }
   })
 }
@@ -1292,17 +1187,13 @@ test "a canary that's worse still exits with 1 if the warm-up took another metri
       packed(steady_api + "api 40 80 0 32\ncache 1 2 0 5\n" + steady_login),
       "--warm-up 1",
     )
-    expect result.exit_code == 1 and result.stderr == ""
-    expect headings(result.stdout) == [
-      "pages: indistinguishable (no records)",
-      "api: worse (records: 1 baseline, 1 canary)",
-      "login: indistinguishable (no canary records)",
-      "search: indistinguishable (no records)",
-      "database: indistinguishable (no records)",
-      "cache: indistinguishable (no records after warm-up)",
-      "records skipped for an unknown metric id: 0 baseline, 0 canary",
-      "records left out for warm-up: 2 baseline, 3 canary",
-    ]
+    expect without_details(result) == printed_report(1, """
+      api: worse (records: 1 baseline, 1 canary)
+      login: indistinguishable (no canary records)
+      cache: indistinguishable (no records after warm-up)
+      records skipped for an unknown metric id: 0 baseline, 0 canary
+      records left out for warm-up: 2 baseline, 3 canary
+      """)
   })
 }
 

@@ -1,6 +1,7 @@
 // A plain version of the format and the rounding rules, worked out in integers from the definition
 // of binary16. It shares nothing with the program. Its numbers are in units of 2^-25.
 
+pub const metrics = ["pages", "api", "login", "search", "database", "cache"]
 pub const infinity = 0x7c00
 const error_rate = 2  // the index of the measure that can't be above 1
 

@@ -1,7 +1,6 @@
 // A plain version of `compare`, in exact fractions. It shares nothing with the program.
 import ./model { Row, Span }
 
-const metrics = ["pages", "api", "login", "search", "database", "cache"]
 const measures = ["median latency (ms)", "tail latency (ms)", "error rate", "throughput (req/s)"]
 const measure_words = ["median", "tail", "errors", "throughput"]
 
@@ -21,7 +20,7 @@ pub data Report { lines: List<Text>, exit_code: Int }
 pub data Limit { id: Int, index: Int, percent: Int = 0, amount: Int = 0 }
 
 pub fn Limit.line(self) -> Text {
-  "{if @id == 0 { "*" } else { metrics[@id - 1] }} {measure_words[@index]} {@tolerance()}\n"
+  "{if @id == 0 { "*" } else { model.metrics[@id - 1] }} {measure_words[@index]} {@tolerance()}\n"
 }
 
 fn Limit.tolerance(self) -> Text {
@@ -49,7 +48,7 @@ pub fn report(
 ) -> Report {
   var lines = List<Text>(), is_worse = false, is_one_sided = false, is_compared = false
   var is_in_doubt = false
-  for index, name in metrics {
+  for index, name in model.metrics {
     id = index + 1
     before = baseline.rows.count(row => row.id == id)
     after = canary.rows.count(row => row.id == id)

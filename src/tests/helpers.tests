@@ -36,6 +36,23 @@ pub fn compare_files(
   run_command("compare --tolerances limits.txt {options} old new")
 }
 
+// Returns the result of a `compare` that prints these lines, and `(no records)` in the place of
+// each metric that they don't name.
+pub fn printed_report(exit_code: Int, shown: Str) -> CommandResult {
+  var rest = shown.lines().map(line => "{line}"), stdout = ""
+  for metric in model.metrics {
+    if not rest[0].starts_with("{metric}: ") {
+      rest.insert(0, "{metric}: indistinguishable (no records)")
+    }
+
+    stdout.add("{rest.remove(0)}\n")
+    while rest[0].starts_with(" ") { stdout.add("{rest.remove(0)}\n") }
+  }
+
+  for line in rest { stdout.add("{line}\n") }
+  CommandResult { exit_code, stdout }
+}
+
 pub fn refusal(name: Str, message: Str) -> CommandResult {
   CommandResult { exit_code: 2, stderr: "canary: {name}: {message}\n" }
 }
@@ -43,4 +60,8 @@ pub fn refusal(name: Str, message: Str) -> CommandResult {
 // Leaves out the indented lines, which give the details.
 pub fn headings(stdout: Str) -> List<Str> {
   stdout.lines().filter(line => not line.starts_with(" "))
+}
+
+pub fn without_details(result: CommandResult) -> CommandResult {
+  CommandResult { ..result, stdout: headings(result.stdout).map(line => "{line}\n").join("") }
 }

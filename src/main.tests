@@ -6,8 +6,8 @@ import server/scenarios { CommandResult, run_command, write_file }
 import ./model { Row }
 import ./model_report { Folder, Limit }
 import ./tests/helpers {
-  compare_files, file_of, headings, packed, printed_report, refusal, without_details, write_groups,
-  write_machines,
+  cold_api, cold_login, steady_api, steady_login, compare_files, file_of, headings, packed,
+  printed_report, refusal, without_details, write_groups, write_machines,
 }
 
 fn with_tool(scene: fn()) { scenarios.run(main, autostart: false, scene) }
@@ -868,17 +868,11 @@ test "the whole report matches the model's, with a drawn warm-up and links" (see
   })
 }
 
-// Records of a machine that's warm, and of one that isn't yet.
-const warm_api = "api 20 80 0 1024\n"
-const cold_api = "api 80 256 0.125 512\n"
-const warm_login = "login 8 32 0 64\n"
-const cold_login = "login 40 160 0 32\n"
-
 test "a warm-up goes on past a read's end, and its count has commas" with scenarios {
   with_tool(() => {
-    write_file("old/a.snap", packed(warm_api.repeat(1301)))
+    write_file("old/a.snap", packed(steady_api.repeat(1301)))
     write_file("old/b.snap", packed(cold_api.repeat(1299)))
-    write_file("new/c.snap", packed(cold_api.repeat(1300) + warm_api))
+    write_file("new/c.snap", packed(cold_api.repeat(1300) + steady_api))
     result = run_command("compare old new --warm-up 1300")
     expect result.exit_code == 0
     expect headings(result.stdout)[1] == "api: indistinguishable (records: 1 baseline, 1 canary)"
@@ -887,7 +881,7 @@ test "a warm-up goes on past a read's end, and its count has commas" with scenar
 }
 
 test "damage is refused at the same byte, whether or not it's in a warm-up" with scenarios {
-  good = packed(warm_api.repeat(2))
+  good = packed(steady_api.repeat(2))
   not_a_number = model.encode([Row { id: 2, bits: [0x7e00, 0, 0, 0] }])
   with_tool(() => {
     for (bytes, message) in [
@@ -909,7 +903,7 @@ fn too_few_machines(metric: Str) -> Text {
 
 test "a warm-up is a whole number from 0 up, however large" with scenarios {
   with_tool(() => {
-    expect compare_files(packed(warm_api), packed(warm_api)).exit_code == 0
+    expect compare_files(packed(steady_api), packed(steady_api)).exit_code == 0
     for word in ["-1", "1.5", "1e3", "1,000", "0x10", "60s", "+", "''", ""] {
       for command in ["compare old new", "suggest old"] {
         result = run_command("{command} --warm-up {word}")
@@ -929,14 +923,14 @@ test "a warm-up is a whole number from 0 up, however large" with scenarios {
 }
 
 test "suggest goes by the records that remain after each warm-up" with scenarios {
-  logins = cold_login + warm_login
+  logins = cold_login + steady_login
   with_tool(() => {
     write_machines([
-      cold_api + warm_api + logins,
+      cold_api + steady_api + logins,
       "api 80 70000 0 512\napi 21 80 0 1024\n" + logins,
-      warm_api + warm_api + logins,
-      warm_api + "api 20 84 0 1024\n" + logins,
-      cold_api + warm_api + warm_api + cold_login,
+      steady_api + steady_api + logins,
+      steady_api + "api 20 84 0 1024\n" + logins,
+      cold_api + steady_api + steady_api + cold_login,
     ])
     result = run_command("suggest --warm-up 1 old")
     expect result.exit_code == 3 and result.stderr == ""
@@ -1014,10 +1008,10 @@ test "a warm-up, however slow, only shows if it took all of a metric" (seed: u64
 
 test "each file has its own warm-up, and an infinity in one raises no doubt" with scenarios {
   with_tool(() => {
-    write_file("old/a.snap", packed("api 20 70000 0 1024\n" + warm_api.repeat(2)))
-    write_file("old/b.snap", packed(warm_api.repeat(3)))
-    write_file("new/c.snap", packed("api 80 70000 0.125 512\n" + cold_api + warm_api))
-    write_file("new/d.snap", packed(cold_api.repeat(2) + warm_api.repeat(2)))
+    write_file("old/a.snap", packed("api 20 70000 0 1024\n" + steady_api.repeat(2)))
+    write_file("old/b.snap", packed(steady_api.repeat(3)))
+    write_file("new/c.snap", packed("api 80 70000 0.125 512\n" + cold_api + steady_api))
+    write_file("new/d.snap", packed(cold_api.repeat(2) + steady_api.repeat(2)))
     result = run_command("compare --warm-up 2 old new")
     expect result == printed_report(0, """
       api: indistinguishable (records: 2 baseline, 3 canary)
@@ -1035,8 +1029,8 @@ test "each file has its own warm-up, and an infinity in one raises no doubt" wit
 test "each metric has its own warm-up, and a regression after it is still worse" with scenarios {
   with_tool(() => {
     result = compare_files(
-      packed((warm_api + warm_login).repeat(2)),
-      packed(cold_api + warm_api.repeat(2) + cold_login + "login 10 32 0 64"),
+      packed((steady_api + steady_login).repeat(2)),
+      packed(cold_api + steady_api.repeat(2) + cold_login + "login 10 32 0 64"),
       "--warm-up 1",
     )
     expect result == printed_report(1, """
@@ -1061,7 +1055,7 @@ test "each metric has its own warm-up, and a regression after it is still worse"
 test "a header doesn't start a warm-up again, and unknown ids are no part of one" with scenarios {
   with_tool(() => {
     result = compare_files(
-      packed("") + model.encode([Row { id: 7, bits: [0; 4] }]) + packed(warm_api.repeat(3))[10..],
+      packed("") + model.encode([Row { id: 7, bits: [0; 4] }]) + packed(steady_api.repeat(3))[10..],
       packed("")
         + model.encode([Row { id: 9, bits: [0; 4] }; 2])
         + packed(cold_api)[10..]
@@ -1083,7 +1077,8 @@ test "a header doesn't start a warm-up again, and unknown ids are no part of one
 
 test "a warm-up of 0 only adds its line" with scenarios {
   with_tool(() => {
-    result = compare_files(packed(warm_api.repeat(2)), packed(cold_api + warm_api), "--warm-up 0")
+    result =
+      compare_files(packed(steady_api.repeat(2)), packed(cold_api + steady_api), "--warm-up 0")
     expect result == printed_report(1, """
       api: worse (records: 2 baseline, 2 canary)
         mean of              baseline  canary             true change  verdict
@@ -1100,7 +1095,7 @@ test "a warm-up of 0 only adds its line" with scenarios {
 test "tolerances and the least number of records go by what remains" with scenarios {
   with_tool(() => {
     result = compare_files(
-      packed(warm_api.repeat(4)),
+      packed(steady_api.repeat(4)),
       packed(cold_api + "api 21 80 0 1024\n".repeat(2)),
       "--warm-up 1 --min-records 3",
       tolerances: "* median 10%\n",
@@ -1122,8 +1117,8 @@ test "tolerances and the least number of records go by what remains" with scenar
 test "a canary doesn't pass if its warm-up was all that it had of a metric" with scenarios {
   with_tool(() => {
     result = compare_files(
-      packed(warm_api.repeat(4) + warm_login.repeat(4)),
-      packed(cold_api.repeat(2) + cold_login.repeat(3) + warm_login),
+      packed(steady_api.repeat(4) + steady_login.repeat(4)),
+      packed(cold_api.repeat(2) + cold_login.repeat(3) + steady_login),
       "--warm-up 3",
     )
     expect result == printed_report(3, """
@@ -1140,11 +1135,8 @@ test "a canary doesn't pass if its warm-up was all that it had of a metric" with
   })
 }
 
-const steady_api = "api 20 80 0 32\n"
-const steady_login = "login 20 80 0 5\n"
-
 test "a canary doesn't pass if the warm-up took all of a metric in both groups" with scenarios {
-  failing_login = "login 896 3072 1 5\n"
+  failing_login = "login 896 3072 1 64\n"
   with_tool(() => {
     result = compare_files(
       packed((steady_api + steady_login).repeat(2) + steady_api.repeat(2)),
@@ -1157,7 +1149,7 @@ test "a canary doesn't pass if the warm-up took all of a metric in both groups" 
         median latency (ms)        20      20    -0.015625 to +0.015625  indistinguishable
         tail latency (ms)          80      80        -0.0625 to +0.0625  indistinguishable
         error rate                  0       0  -2.9802e-8 to +2.9802e-8  indistinguishable
-        throughput (req/s)         32      32    -0.023438 to +0.023438  indistinguishable
+        throughput (req/s)       1024    1024            -0.75 to +0.75  indistinguishable
       login: indistinguishable (no records after warm-up)
       records skipped for an unknown metric id: 0 baseline, 0 canary
       records left out for warm-up: 4 baseline, 4 canary
@@ -1184,7 +1176,7 @@ test "a canary that's worse still exits with 1 if the warm-up took another metri
   with_tool(() => {
     result = compare_files(
       packed(steady_api.repeat(2) + steady_login.repeat(2)),
-      packed(steady_api + "api 40 80 0 32\ncache 1 2 0 5\n" + steady_login),
+      packed(steady_api + "api 40 80 0 1024\ncache 1 2 0 5\n" + steady_login),
       "--warm-up 1",
     )
     expect without_details(result) == printed_report(1, """
@@ -1207,7 +1199,7 @@ test "suggest has too few machines for a metric that the warm-up took" with scen
       api median 0.016
       api tail 0.063
       api errors 0.00000003
-      api throughput 0.024
+      api throughput 0.76
       # login median: too few machines
       # login tail: too few machines
       # login errors: too few machines
@@ -1281,7 +1273,7 @@ fn write_bad_canary() {
     write_file("{name}.snap", packed(steady_api))
   }
 
-  write_file("new/z.snap", packed("api 900 9000 1 32\n".repeat(2)))
+  write_file("new/z.snap", packed("api 900 9000 1 1024\n".repeat(2)))
 }
 
 // Replaces the file with a copy, as a job that syncs a folder does.
@@ -1442,7 +1434,7 @@ test "a file that moves between the two folders counts in just one of them" with
 
 test "a second file of tolerances doesn't replace the first" with scenarios {
   with_tool(() => {
-    write_groups(packed(steady_api), packed("api 25 80 0 32"))
+    write_groups(packed(steady_api), packed("api 25 80 0 1024"))
     write_file("a.txt", "api median 1\n")
     write_file("b.txt", "* median 50%\n")
     result = run_command("compare --tolerances a.txt --tolerances b.txt old new")
@@ -1472,13 +1464,13 @@ test "no option can be given twice, even with the same value" with scenarios {
 }
 
 test "a forgotten % doesn't turn off the check on errors" with scenarios {
-  (healthy, failing) = (packed("api 20 80 0 32"), packed("api 20 80 1 32"))
+  (healthy, failing) = (packed(steady_api), packed("api 20 80 1 1024"))
   with_tool(() => {
     expect compare_files(healthy, failing, tolerances: "api errors 25\n")
       == refusal("limits.txt", "line 1: an amount for errors must be below 1")
 
     limits = "api median 25\nlogin errors 250% + 0.99999999999999999\n* errors 10% + 1.0\n"
-    expect compare_files(healthy, packed("api 20 80 0.5 32"), tolerances: limits)
+    expect compare_files(healthy, packed("api 20 80 0.5 1024"), tolerances: limits)
       == refusal("limits.txt", "line 3: an amount for errors must be below 1")
   })
 }
@@ -1486,18 +1478,18 @@ test "a forgotten % doesn't turn off the check on errors" with scenarios {
 test "suggest gives no amount for errors if the machines differ too much" with scenarios {
   with_tool(() => {
     write_machines([(steady_api + steady_login)[..]; 5])
-    write_file("old/4.snap", packed("api 20 80 1 32\nlogin 20 80 0.5 5"))
+    write_file("old/4.snap", packed("api 20 80 1 1024\nlogin 8 32 0.5 64"))
     result = run_command("suggest old")
     expect result.exit_code == 3 and result.stderr == ""
     expect result.stdout == """
       api median 0.016
       api tail 0.063
       # api errors: machines differ too much
-      api throughput 0.024
-      login median 0.016
-      login tail 0.063
+      api throughput 0.76
+      login median 0.0059
+      login tail 0.024
       login errors 0.51
-      login throughput 0.004
+      login throughput 0.047
 
       """
   })
@@ -1511,7 +1503,7 @@ test "the largest amount that's suggested for errors is 0.99" with scenarios {
       ("0.98975", "api errors 0.99", 0),
       ("0.99023", "# api errors: machines differ too much", 3),
     ] {
-      write_file("old/0.snap", packed("api 20 80 {rate} 32"))
+      write_file("old/0.snap", packed("api 20 80 {rate} 1024"))
       result = run_command("suggest old")
       expect result.stdout.lines()[2] == line and result.exit_code == exit_code
     }
@@ -1536,7 +1528,7 @@ test "compare accepts what suggest prints, and it never passes total failure" (s
     suggested = run_command("suggest fleet")
     expect suggested.exit_code == if suggested.stdout.contains("#") { 3 } else { 0 }
 
-    (healthy, failing) = (packed(steady_api), packed("api 20 80 1 32"))
+    (healthy, failing) = (packed(steady_api), packed("api 20 80 1 1024"))
     expect compare_files(healthy, healthy, tolerances: suggested.stdout).exit_code == 0
     expect compare_files(healthy, failing, tolerances: suggested.stdout).exit_code == 1
   })

@@ -4,6 +4,12 @@ import ../lines
 import ../model { Row }
 import ../record
 
+// Lines from a healthy machine, and from one that's still warming up.
+pub const steady_api = "api 20 80 0 1024\n"
+pub const steady_login = "login 8 32 0 64\n"
+pub const cold_api = "api 80 256 0.125 512\n"
+pub const cold_login = "login 40 160 0 32\n"
+
 // Returns the file that `pack` would write for these lines.
 pub fn packed(input: Str) -> List<u8> {
   var bytes = copy record.header.bytes

@@ -5,10 +5,12 @@ import sim
 import server/scenarios { CommandResult, run_command, write_file }
 import ./model { Row }
 import ./model_report { Folder, Limit }
+import ./tests/drawn { add_links, draw_bits, draw_folder, draw_limits }
 import ./tests/helpers {
   cold_api, cold_login, compare_files, file_of, headings, packed, printed_report, refusal,
   steady_api, steady_login, without_details, write_groups, write_machines,
 }
+import ./tests/model_check { check_report, expect_report, write_folder }
 
 pub fn with_tool(scene: fn()) { scenarios.run(main, autostart: false, scene) }
 
@@ -333,88 +335,6 @@ test "a link to a file beside it doesn't make the same data better" with scenari
   })
 }
 
-// Deals the records out among three files.
-fn files_of(folder: Folder) -> List<List<Row>> {
-  size = folder.rows.size
-  List.filled_by(3, part => copy folder.rows[size * part / 3..size * (part + 1) / 3])
-}
-
-// Writes those files, and puts the ignored ones beside them.
-fn write_folder(name: Str, folder: Folder) {
-  for part, rows in files_of(folder) { write_file("{name}/{part}.snap", file_of(rows)) }
-  for i in 0..folder.ignored_count { write_file("{name}/{i}.snap.old", packed("api 1 1 1 1")) }
-}
-
-fn check_report(baseline: Folder, canary: Folder, min_records: Int? = none) {
-  with_tool(() => {
-    write_folder("old", baseline)
-    write_folder("new", canary)
-    expect_report(baseline, canary, min_records)
-  })
-}
-
-// Takes the warm-up out of each of the folder's files.
-fn without_warm_up(folder: Folder, warm_up: Int?) -> Folder {
-  length = warm_up else return folder
-  rows = files_of(folder).flat_map(file => model.remaining(file, length))
-  written_ids = folder.rows.map(row => row.id)
-  Folder { ..folder, rows, left_out_count: folder.rows.size - rows.size, written_ids }
-}
-
-// Compares the folders as they are on the disk, which should come to these records.
-fn expect_report(
-  baseline: Folder,
-  canary: Folder,
-  min_records: Int? = none,
-  limits: List<Limit>? = none,
-  warm_up: Int? = none,
-) {
-  var options = if min_records is some(count) { "--min-records {count}" } else { "" }
-  if limits is some(all) {
-    write_file("limits.txt", all.map(it => it.line()).join(""))
-    options.add(" --tolerances limits.txt")
-  }
-
-  if warm_up is some(length) { options.add(" --warm-up {length}") }
-
-  result = run_command("compare {options} old new")
-  (before, after) = (without_warm_up(baseline, warm_up), without_warm_up(canary, warm_up))
-  expected = model_report.report(before, after, min_records else 1, limits)
-  expect result.stdout.lines().map(line => line.words().list().join(" ")) == expected.lines
-  expect result.exit_code == expected.exit_code and result.stderr == ""
-}
-
-// Favors the ends of the format, and the places where the step between values changes.
-fn draw_bits(edit rng: Rng) -> Int {
-  special = [0, 1, 0x3ff, 0x400, 0x800, 0x3c00, 0x6800, 0x7bff, model.infinity]
-  if rng.below(2) == 0 { special[rng.below(special.size)] } else { rng.below(model.infinity) }
-}
-
-// Most values are within a step of their measure's center, where rounding decides the verdict.
-fn draw_folder(edit rng: Rng, ids: [Int], centers: [Int]) -> Folder {
-  var rows = List<Row>()
-  for id in ids {
-    for _ in 0..rng.below(6) {
-      var bits = [0; 4]
-      for i in 0..4 {
-        drawn = match rng.below(12) {
-          0 => draw_bits(edit rng)
-          1 => centers[i] - 1
-          2 => centers[i] + 1
-          else => centers[i]
-        }
-
-        bits[i] = drawn.clamp(0, if i == 2 { 0x3c00 } else { model.infinity })
-      }
-
-      rows.push(Row { id, bits })
-    }
-  }
-
-  rng.shuffle(edit rows)
-  Folder { rows, ignored_count: rng.below(3) }
-}
-
 test "the whole report matches the model's, on drawn records" (seed: u64) with scenarios {
   var rng = random.new(seed)
   ids = [0, 1, 2, 3, 4, 5, 6, 7, 0x0102].filter(_ => rng.below(2) == 0)
@@ -435,22 +355,6 @@ test "groups with the same means pass just when the model says so" (seed: u64) w
   twice = Folder { rows: once.rows + once.rows }
   (baseline, canary) = if rng.below(2) == 0 { (once, twice) } else { (twice, once) }
   check_report(baseline, canary, 1 + rng.below(4))
-}
-
-// Gives the files of `write_folder` more names, which may lead to each other and sort anywhere.
-fn add_links(edit rng: Rng, path: Path) {
-  folder = io.Folder.open_to_edit(path)
-  var names: List<Text> = ["0.snap", "1.snap", "2.snap"]
-  for i in 0..rng.below(6) {
-    (target, name) = (names[rng.below(names.size)], "{rng.below(4)}-{i}.snap")
-    if rng.below(2) == 0 {
-      file_details.make_symlink_below(folder, name, target)
-    } else {
-      file_details.make_hard_link_in(folder, target, name)
-    }
-
-    names.push(name)
-  }
 }
 
 test "more names for a folder's files never change the report" (seed: u64) with scenarios {
@@ -657,34 +561,6 @@ test "an empty file of tolerances only adds the column" with scenarios {
     expect result.exit_code == 1
     expect result.stdout.lines()[4].ends_with("+1.0625          0  worse")
   })
-}
-
-// Most amounts are a few quarters of the step at their measure's center, where rounding decides.
-fn draw_limits(edit rng: Rng, centers: [Int]) -> List<Limit> {
-  var limits = List<Limit>()
-  for id in 0..=6 {
-    for index, center in centers {
-      if rng.below(3) == 0 { continue }
-      step = (model.value(center + 1) - model.value(center)) >> 13
-      percent = if rng.below(2) == 0 { 0 } else { [1, 25, 50, 99, 100, 101, 300][rng.below(7)] }
-      amount = if rng.below(6) == 0 {
-        rng.below(1 << rng.below(30))
-      } else {
-        step * rng.below(9) / 4
-      }
-
-      // An amount for errors has to be below 1.
-      limits.push(Limit {
-        id,
-        index,
-        percent,
-        amount: if index == 2 { amount % 4096 } else { amount },
-      })
-    }
-  }
-
-  rng.shuffle(edit limits)
-  limits
 }
 
 test "the whole report matches the model's, with drawn tolerances" (seed: u64) with scenarios {

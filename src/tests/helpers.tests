@@ -63,6 +63,13 @@ pub fn refusal(name: Str, message: Str) -> CommandResult {
   CommandResult { exit_code: 2, stderr: "canary: {name}: {message}\n" }
 }
 
+// What `suggest` prints for a metric that too few machines have.
+pub fn too_few_machines(metric: Str) -> Text {
+  ["median", "tail", "errors", "throughput"]
+    .map(word => "# {metric} {word}: too few machines\n")
+    .join("")
+}
+
 // Leaves out the indented lines, which give the details.
 pub fn headings(stdout: Str) -> List<Str> {
   stdout.lines().filter(line => not line.starts_with(" "))

@@ -28,6 +28,15 @@ test "a damaged file gives an error and no verdict" with scenarios {
   })
 }
 
+test "an error rate that's one step above 1 is damage" with scenarios {
+  api = "api 20 80 0 32\n"
+  above_one = model.encode([Row { id: 2, bits: [0x4d00, 0x5500, 0x3c01, 0x5000] }])
+  with_tool(() => {
+    expect compare_files(packed(api.repeat(2)) + above_one, packed(api))
+      == refusal("old/a.snap", "byte 30: a number that can't be a measurement")
+  })
+}
+
 test "one damaged file among good ones gives an error and no verdict" with scenarios {
   (good, bad_name) = (packed("api 10 50 0 100"), each("b", "c", "d"))
   with_tool(() => {
@@ -118,6 +127,14 @@ test "a cut before any version's header is found, wherever a read ends" with sce
       expect compare_files(good[..20], joined)
         == refusal("new/a.snap", "byte {size - size % 10}: an incomplete record")
     }
+  })
+}
+
+test "a warm-up doesn't hide two cuts that add up to a whole record" with scenarios {
+  good = packed("api 20 80 0 32\n".repeat(2))
+  with_tool(() => {
+    expect compare_files(good, good[..26] + good[..24], "--warm-up 5")
+      == refusal("new/a.snap", "byte 20: an incomplete record")
   })
 }
 

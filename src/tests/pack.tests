@@ -2,7 +2,8 @@
 import random
 import server/scenarios { CommandResult, run_command, write_file }
 import ../main { with_tool }
-import ./helpers { packed }
+import ../model { Row }
+import ./helpers { file_of, packed }
 
 // The record of "api 2 8 0 32", whose bytes happen to be text.
 const api_record = "\u{2}\0\0@\0H\0\0\0P"
@@ -17,6 +18,22 @@ test "pack writes a header, and a record for each line that isn't blank" with sc
   })
 }
 
+// 2049 and 2051 are ties, and so is 65,520.
+test "pack rounds a tie to even, and a decimal beside one by its digits" with scenarios {
+  with_tool(() => {
+    write_file(
+      "lines.txt",
+      "api 2049 2051 0.5 2049.00000000000000000001\r\n\ncache 2050.99999999999999999999 65520 1 0\n",
+    )
+    result = run_command("pack lines.txt")
+    expect result.exit_code == 0 and result.stderr == ""
+    expect result.stdout.bytes == file_of([
+      Row { id: 2, bits: [0x6800, 0x6802, 0x3800, 0x6801] },
+      Row { id: 6, bits: [0x6801, model.infinity, 0x3c00, 0] },
+    ])
+  })
+}
+
 test "pack stops at a bad line, and keeps the records before it" with scenarios {
   with_tool(() => {
     expect run_command("pack", input: "api 2 8 0 32\n\napi 2 8 5 32\napi 2 8 0 32\n")
@@ -28,6 +45,14 @@ test "pack stops at a bad line, and keeps the records before it" with scenarios 
 
     expect run_command("pack", input: "web 2 8 0 32\n").stderr
       == "canary: line 1: the metric must be one of pages, api, login, search, database, cache\n"
+  })
+}
+
+test "an error rate of nan stops pack, and what it wrote looks whole" with scenarios {
+  with_tool(() => {
+    result = run_command("pack", input: "api 20 80 0 32\n\napi 20 80 nan 0\napi 896 3072 1 32\n")
+    expect result.exit_code == 2 and result.stdout.bytes == packed("api 20 80 0 32")
+    expect result.stderr == "canary: line 3: error rate must be a number from 0 to 1\n"
   })
 }
 

@@ -82,6 +82,15 @@ test "suggest prints nothing if there are no records, or a file is damaged" with
   })
 }
 
+test "suggest counts what it skipped, even if that's all there is" with scenarios {
+  with_tool(() => {
+    write_file("old/a.snap", file_of([7, 9].map(id => Row { id, bits: [0; 4] })))
+    write_file("old/b.snap", packed(""))
+    expect run_command("suggest old")
+      == CommandResult { exit_code: 3, stderr: "records skipped for an unknown metric id: 2\n" }
+  })
+}
+
 test "suggest gives no amount for errors if the machines differ too much" with scenarios {
   with_tool(() => {
     write_machines([(steady_api + steady_login)[..]; 5])

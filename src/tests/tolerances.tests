@@ -140,6 +140,27 @@ test "an empty file of tolerances only adds the column" with scenarios {
   })
 }
 
+test "with a tolerance of 0, one step is worse, though its change starts at 0" with scenarios {
+  with_tool(() => {
+    result = compare_files(
+      packed("api 2048 3072 0 32"),
+      packed("api 2050 3072 0 32\nsearch 2 8 0 32"),
+      tolerances: "",
+    )
+
+    expect result == printed_report(1, """
+      api: worse (records: 1 baseline, 1 canary)
+        mean of              baseline  canary               true change  tolerance  verdict
+        median latency (ms)      2048    2050                 0 to +3.5          0  worse
+        tail latency (ms)        3072    3072                  -2 to +2          0  indistinguishable
+        error rate                  0       0  -2.9802e-8 to +2.9802e-8          0  indistinguishable
+        throughput (req/s)         32      32    -0.023438 to +0.023438          0  indistinguishable
+      search: indistinguishable (no baseline records)
+      records skipped for an unknown metric id: 0 baseline, 0 canary
+      """)
+  })
+}
+
 test "a bad or unreadable file of tolerances gives an error and no report" with scenarios {
   api = packed("api 20 80 0 100")
   with_tool(() => {

@@ -97,6 +97,43 @@ test "a warm-up of 0 only adds its line" with scenarios {
   })
 }
 
+test "the report ends with what was skipped, ignored and left out, in that order" with scenarios {
+  (cold, warm) = ("api 8192 8192 1 32\n", "api 2048 3072 0 32\n")
+  with_tool(() => {
+    write_file("old/notes.txt", "not records\n")
+    for name in ["b.snap.1", "earlier/a.snap"] { write_file("new/{name}", packed(cold + cold)) }
+    result = compare_files(
+      packed(cold + warm + warm),
+      file_of([Row { id: 7, bits: [0; 4] }]) + packed(cold + warm + "api 2050 3072 0 32")[10..],
+      "--warm-up 1",
+    )
+
+    expect result == printed_report(0, """
+      api: indistinguishable (records: 2 baseline, 2 canary)
+        mean of              baseline  canary               true change  verdict
+        median latency (ms)      2048    2049             -0.75 to +2.5  indistinguishable
+        tail latency (ms)        3072    3072                  -2 to +2  indistinguishable
+        error rate                  0       0  -2.9802e-8 to +2.9802e-8  indistinguishable
+        throughput (req/s)         32      32    -0.023438 to +0.023438  indistinguishable
+      records skipped for an unknown metric id: 0 baseline, 1 canary
+      files and folders ignored for not ending in .snap: 1 baseline, 2 canary
+      records left out for warm-up: 1 baseline, 1 canary
+      """)
+  })
+}
+
+test "a warm-up that's longer than any file could be takes every record" with scenarios {
+  api = "api 20 80 0 32\n"
+  with_tool(() => {
+    result = compare_files(packed(api.repeat(2)), packed(api), "--warm-up 1{"0".repeat(30)}")
+    expect result == printed_report(3, """
+      api: indistinguishable (no records after warm-up)
+      records skipped for an unknown metric id: 0 baseline, 0 canary
+      records left out for warm-up: 2 baseline, 1 canary
+      """)
+  })
+}
+
 test "a warm-up goes on past a read's end, and its count has commas" with scenarios {
   with_tool(() => {
     write_file("old/a.snap", packed(steady_api.repeat(1301)))

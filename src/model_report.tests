@@ -3,15 +3,19 @@ import ./model { Row, Span }
 
 const measures = ["median latency (ms)", "tail latency (ms)", "error rate", "throughput (req/s)"]
 const measure_words = ["median", "tail", "errors", "throughput"]
+const throughput = 3  // the index of the measure for which more is better
 
-// All of a folder's records that count, and how many other files it has. With a warm-up, it also
-// has the number of records that were left out, and the id of each record that was written.
-pub data Folder {
-  rows: List<Row>,
-  ignored_count: Int = 0,
-  left_out_count: Int? = none,
-  written_ids: List<Int> = [],
+// What was written to a folder: the rows of each record file, and how many other files it has.
+pub data Folder { files: List<List<Row>>, ignored_count: Int = 0 }
+
+pub fn Folder.written(self) -> List<Row> { @files.flat_map(file => file) }
+
+fn Folder.remaining(self, options: Options) -> List<Row> {
+  @files.flat_map(file => model.remaining(file, options.warm_up else 0))
 }
+
+// Each is none if it's left off the command line.
+pub data Options { min_records: Int? = none, limits: List<Limit>? = none, warm_up: Int? = none }
 
 // The lines have one space between words, as they would without the table's padding.
 pub data Report { lines: List<Text>, exit_code: Int }
@@ -40,118 +44,142 @@ fn limit_for(limits: [Limit], id: Int, index: Int) -> Limit {
     else Limit { id, index }
 }
 
-pub fn report(
-  baseline: Folder,
-  canary: Folder,
-  min_records: Int = 1,
-  limits: List<Limit>? = none,
-) -> Report {
-  var lines = List<Text>(), is_worse = false, is_one_sided = false, is_compared = false
-  var is_in_doubt = false
-  for index, name in model.metrics {
-    id = index + 1
-    before = baseline.rows.count(row => row.id == id)
-    after = canary.rows.count(row => row.id == id)
-    if before == 0 and after == 0 and (baseline.written_ids + canary.written_ids).has(id) {
-      lines.push("{name}: indistinguishable (no records after warm-up)")
-      is_in_doubt = true
-      continue
-    }
-
-    if before == 0 or after == 0 {
-      silent = if before == after { "" } else if before == 0 { "baseline " } else { "canary " }
-      lines.push("{name}: indistinguishable (no {silent}records)")
-      if before != after { is_one_sided = true }
-      continue
-    }
-
-    rows = [0, 1, 2, 3].map(i => {
-      limit = limits.map(all => limit_for(all, id, i))
-      table_row(i, model.column(baseline.rows, id, i), model.column(canary.rows, id, i), limit)
-    })
-
-    verdict = ["worse", "better"].first_where(word => rows.any(row => row.ends_with(word)))
-      else "indistinguishable"
-    lines.push("{name}: {verdict} (records: {before} baseline, {after} canary)")
-    lines.push(
-      "mean of baseline canary true change {if limits is none { "" } else { "tolerance " }}verdict"
-    )
-    lines.extend(rows)
-    if before < min_records or after < min_records {
-      lines.push("too few records: each group needs {min_records}")
-      is_in_doubt = true
-    }
-
-    for i, row in rows {
-      (old_bits, new_bits) = (model.column(baseline.rows, id, i), model.column(canary.rows, id, i))
-      limit = limit_for(limits else [], id, i)
-      is_cleared = corners(model.span(old_bits, i), model.span(new_bits, i), limit)
-        .all(it => it.loss < it.allowance)
-      if is_cleared or row.ends_with("worse") { continue }
-      if (old_bits + new_bits).has(model.infinity) {
-        lines.push("overflow: can't judge {measures[i]}")
-        is_in_doubt = true
-      } else if table_row(i, old_bits, new_bits, none).ends_with("worse") {
-        lines.push("rounding: can't judge {measures[i]}")
-        is_in_doubt = true
-      }
-    }
-
-    is_compared = true
-    if verdict == "worse" { is_worse = true }
+pub fn report(baseline: Folder, canary: Folder, options: Options = Options {}) -> Report {
+  sections = [1, 2, 3, 4, 5, 6].map(id => section(id, baseline, canary, options))
+  standings = sections.map(it => it.standing)
+  exit_code = if standings.has(:worse) {
+    1
+  } else if standings.has(:unsure) or not standings.has(:passes) {
+    3
+  } else {
+    0
   }
 
-  skipped = "{unknown_count(baseline)} baseline, {unknown_count(canary)} canary"
-  lines.push("records skipped for an unknown metric id: {skipped}")
-  if baseline.ignored_count + canary.ignored_count > 0 {
-    ignored = "{baseline.ignored_count} baseline, {canary.ignored_count} canary"
-    lines.push("files and folders ignored for not ending in .snap: {ignored}")
+  lines = sections.flat_map(it => it.lines) + closing_lines(baseline, canary, options)
+  Report { lines, exit_code }
+}
+
+type Verdict = worse | better | indistinguishable
+type Standing = never_written | worse | unsure | passes
+
+// One metric's part of the report.
+data Section { lines: List<Text>, standing: Standing }
+
+fn section(id: Int, baseline: Folder, canary: Folder, options: Options) -> Section {
+  name = model.metrics[id - 1]
+  was_written = (baseline.written() + canary.written()).any(row => row.id == id)
+  before = baseline.remaining(options).filter(row => row.id == id)
+  after = canary.remaining(options).filter(row => row.id == id)
+  match (before.size, after.size) {
+    _ if not was_written => no_table(name, "no records", :never_written)
+    (0, 0) => no_table(name, "no records after warm-up", :unsure)
+    (0, _) => no_table(name, "no baseline records", :unsure)
+    (_, 0) => no_table(name, "no canary records", :unsure)
+    else => with_table(id, before, after, options)
+  }
+}
+
+fn no_table(name: Str, reason: Str, standing: Standing) -> Section {
+  Section { lines: ["{name}: indistinguishable ({reason})"], standing }
+}
+
+fn with_table(id: Int, before: [Row], after: [Row], options: Options) -> Section {
+  judged = [0, 1, 2, 3].map(i => {
+    limit = options.limits.map(all => limit_for(all, id, i))
+    judge(i, model.column(before, id, i), model.column(after, id, i), limit)
+  })
+
+  verdict = [Verdict.worse, :better].first_where(found => judged.any(it => it.verdict == found))
+    else :indistinguishable
+
+  var doubts = judged.filter_map(it => it.doubt)
+  needed = options.min_records else 1
+  if before.size < needed or after.size < needed {
+    doubts.insert(0, "too few records: each group needs {needed}")
   }
 
-  if baseline.left_out_count is some(before) and canary.left_out_count is some(after) {
-    lines.push("records left out for warm-up: {before} baseline, {after} canary")
-  }
-
-  Report {
-    lines,
-    exit_code: if is_worse {
-      1
-    } else if is_one_sided or is_in_doubt or not is_compared {
-      3
+  counts = both(before.size, after.size)
+  heading = "{model.metrics[id - 1]}: {verdict.name} (records: {counts})"
+  tolerance = if options.limits is none { "" } else { "tolerance " }
+  titles = "mean of baseline canary true change {tolerance}verdict"
+  Section {
+    lines: [heading, titles] + judged.map(it => it.row) + doubts,
+    standing: if verdict is :worse {
+      :worse
+    } else if doubts.is_empty() {
+      :passes
     } else {
-      0
+      :unsure
     },
   }
 }
 
-fn unknown_count(folder: Folder) -> Int { folder.rows.count(row => row.id < 1 or row.id > 6) }
-
-fn table_row(index: Int, baseline: [Int], canary: [Int], limit: Limit?) -> Text {
-  (before, after) = (model.span(baseline, index), model.span(canary, index))
-  (rise, fall) = (gap(before, after), gap(after, before))
-  counts = before.count * after.count
-  least = if rise is some(units) { signed(units, counts) } else { "-inf" }
-  greatest = if fall is some(units) { signed(-units, counts) } else { "+inf" }
-
-  // Ranges that touch have a mean in common only if both include their ends.
-  least_gap = if before.is_closed and after.is_closed { 1 } else { 0 }
-  verdict = if limit is some(given) {
-    "{given.tolerance()} {verdict_within(before, after, given)}"
-  } else if (rise else -1) >= least_gap {
-    if index == 3 { "better" } else { "worse" }
-  } else if (fall else -1) >= least_gap {
-    if index == 3 { "worse" } else { "better" }
-  } else {
-    "indistinguishable"
+fn closing_lines(baseline: Folder, canary: Folder, options: Options) -> List<Text> {
+  skipped = both(unknown_count(baseline), unknown_count(canary))
+  var lines: List<Text> = ["records skipped for an unknown metric id: {skipped}"]
+  if baseline.ignored_count + canary.ignored_count > 0 {
+    ignored = both(baseline.ignored_count, canary.ignored_count)
+    lines.push("files and folders ignored for not ending in .snap: {ignored}")
   }
 
-  "{measures[index]} {mean(baseline, before)} {mean(canary, after)} {least} to {greatest} {verdict}"
+  if options.warm_up is not none {
+    left_out = both(left_out_count(baseline, options), left_out_count(canary, options))
+    lines.push("records left out for warm-up: {left_out}")
+  }
+
+  lines
 }
 
-fn verdict_within(before: Span, after: Span, limit: Limit) -> Text {
+fn both(baseline: Int, canary: Int) -> Text { "{baseline} baseline, {canary} canary" }
+
+fn unknown_count(folder: Folder) -> Int { folder.written().count(row => row.id < 1 or row.id > 6) }
+
+fn left_out_count(folder: Folder, options: Options) -> Int {
+  folder.written().size - folder.remaining(options).size
+}
+
+// One measure's verdict, its row of the table, and its line under the table if it gets one.
+data Judged { verdict: Verdict, row: Text, doubt: Text? }
+
+fn judge(index: Int, baseline: [Int], canary: [Int], limit: Limit?) -> Judged {
+  (before, after) = (model.span(baseline, index), model.span(canary, index))
+  plain = verdict_without_limit(before, after, index)
+  verdict = if limit is some(given) { verdict_within(before, after, given) } else { plain }
+
+  is_cleared =
+    corners(before, after, limit else Limit { id: 0, index }).all(it => it.loss < it.allowance)
+  doubt: Text? = if is_cleared or verdict is :worse {
+    none
+  } else if (baseline + canary).has(model.infinity) {
+    "overflow: can't judge {measures[index]}"
+  } else if plain is :worse {
+    "rounding: can't judge {measures[index]}"
+  } else {
+    none
+  }
+
+  means = "{mean(baseline, before)} {mean(canary, after)}"
+  tolerance = if limit is some(given) { "{given.tolerance()} " } else { "" }
+  row = "{measures[index]} {means} {true_change(before, after)} {tolerance}{verdict.name}"
+  Judged { verdict, row, doubt }
+}
+
+fn verdict_without_limit(before: Span, after: Span, index: Int) -> Verdict {
+  // Ranges that touch have a mean in common only if both include their ends.
+  least_gap = if before.is_closed and after.is_closed { 1 } else { 0 }
+  if (gap(before, after) else -1) >= least_gap {
+    if index == throughput { :better } else { :worse }
+  } else if (gap(after, before) else -1) >= least_gap {
+    if index == throughput { :worse } else { :better }
+  } else {
+    :indistinguishable
+  }
+}
+
+fn verdict_within(before: Span, after: Span, limit: Limit) -> Verdict {
   found = corners(before, after, limit)
-  if found.all(it => it.loss > it.allowance) { return "worse" }
-  if found.all(it => -it.loss > it.allowance) { "better" } else { "indistinguishable" }
+  if found.all(it => it.loss > it.allowance) { return :worse }
+  if found.all(it => -it.loss > it.allowance) { :better } else { :indistinguishable }
 }
 
 data Corner { loss: i128, allowance: i128 }
@@ -170,7 +198,7 @@ fn corners(before: Span, after: Span, limit: Limit) -> List<Corner> {
       (old_mean, new_mean) = (old_total * after.count, new_total * before.count)
       rise = (new_mean - old_mean) * 100
       found.push(Corner {
-        loss: if limit.index == 3 { -rise } else { rise },
+        loss: if limit.index == throughput { -rise } else { rise },
         allowance: amount + old_mean * limit.percent,
       })
     }
@@ -188,6 +216,13 @@ fn ends(span: Span) -> [i128; 2] {
 // The least mean of `upper` minus the greatest of `lower`, multiplied by both counts.
 fn gap(lower: Span, upper: Span) -> i128? {
   upper.least * lower.count - (try lower.greatest) * upper.count
+}
+
+fn true_change(before: Span, after: Span) -> Text {
+  counts = before.count * after.count
+  least = if gap(before, after) is some(rise) { signed(rise, counts) } else { "-inf" }
+  greatest = if gap(after, before) is some(fall) { signed(-fall, counts) } else { "+inf" }
+  "{least} to {greatest}"
 }
 
 fn mean(column: [Int], span: Span) -> Text {

@@ -3,10 +3,10 @@ import random
 import server/scenarios { CommandResult, run_command, write_file }
 import ../main { with_tool }
 import ../model { Row }
-import ../model_report { Folder }
+import ../model_report { Folder, Options }
 import ./drawn { draw_bits, draw_folder }
 import ./helpers { compare_files, headings, packed, printed_report, without_details }
-import ./model_check { check_report }
+import ./model_check { check_report, folder_of }
 
 test "compare gives every metric one verdict, from all of a folder's record files" with scenarios {
   with_tool(() => {
@@ -74,7 +74,7 @@ test "a regression isn't explained away by an error rate above 1" with scenarios
 
 // Returns a record of the api for each median latency.
 fn with_medians(medians: [Int]) -> Folder {
-  Folder { rows: medians.map(bits => Row { id: 2, bits: [bits, 0, 0, 0] }) }
+  folder_of(medians.map(bits => Row { id: 2, bits: [bits, 0, 0, 0] }))
 }
 
 // Subtracting means that were already rounded got the last digits of both of these wrong.
@@ -207,11 +207,9 @@ test "the whole report matches the model's, on drawn records" (seed: u64) with s
   ids = [0, 1, 2, 3, 4, 5, 6, 7, 0x0102].filter(_ => rng.below(2) == 0)
   centers = List.filled_by(4, _ => draw_bits(edit rng))
   min_records: Int? = if rng.below(2) == 0 { none } else { 1 + rng.below(6) }
-  check_report(
-    draw_folder(edit rng, ids, centers),
-    draw_folder(edit rng, ids, centers),
+  check_report(draw_folder(edit rng, ids, centers), draw_folder(edit rng, ids, centers), Options {
     min_records,
-  )
+  })
 }
 
 // Groups that are drawn apart seldom pass, whatever their counts.
@@ -219,7 +217,7 @@ test "groups with the same means pass just when the model says so" (seed: u64) w
   var rng = random.new(seed)
   centers = List.filled_by(4, _ => draw_bits(edit rng))
   once = draw_folder(edit rng, [1 + rng.below(6), 1 + rng.below(7)], centers)
-  twice = Folder { rows: once.rows + once.rows }
+  twice = folder_of(once.written() + once.written())
   (baseline, canary) = if rng.below(2) == 0 { (once, twice) } else { (twice, once) }
-  check_report(baseline, canary, 1 + rng.below(4))
+  check_report(baseline, canary, Options { min_records: 1 + rng.below(4) })
 }

@@ -94,7 +94,7 @@ test "joined files are refused at the first cut, and only if there's one" (seed:
   var all_rows = List<Row>()
   for _ in 0..=rng.below(4) {
     centers = List.filled_by(4, _ => draw_bits(edit rng))
-    rows = draw_folder(edit rng, [1, 2, 6, 7], centers).rows
+    rows = draw_folder(edit rng, [1, 2, 6, 7], centers).written()
     piece = file_of(rows)
     lost = if rows.is_empty() or rng.below(2) == 0 { 0 } else { 1 + rng.below(9) }
     joined.extend(piece[..piece.size - lost])
@@ -109,7 +109,7 @@ test "joined files are refused at the first cut, and only if there's one" (seed:
       expect result == refusal("old/a.snap", "byte {offset}: an incomplete record")
     } else {
       // The last piece's record is whole too.
-      folder = Folder { rows: all_rows + [Row { id: 2, bits: [0x4900, 0x5240, 0, 0x5640] }] }
+      folder = Folder { files: [all_rows + [Row { id: 2, bits: [0x4900, 0x5240, 0, 0x5640] }]] }
       expect result.exit_code == model_report.report(folder, folder).exit_code
       expect result.stderr == ""
     }

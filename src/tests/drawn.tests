@@ -4,6 +4,7 @@ import io
 import random { Rng }
 import ../model { Row }
 import ../model_report { Folder, Limit }
+import ./model_check { folder_of }
 
 // Favors the ends of the format, and the places where the step between values changes.
 pub fn draw_bits(edit rng: Rng) -> Int {
@@ -33,7 +34,7 @@ pub fn draw_folder(edit rng: Rng, ids: [Int], centers: [Int]) -> Folder {
   }
 
   rng.shuffle(edit rows)
-  Folder { rows, ignored_count: rng.below(3) }
+  folder_of(rows, ignored_count: rng.below(3))
 }
 
 // Most amounts are a few quarters of the step at their measure's center, where rounding decides.

@@ -4,10 +4,10 @@ import random
 import server/scenarios { run_command, write_file }
 import ../main { with_tool }
 import ../model { Row }
-import ../model_report { Folder }
+import ../model_report { Folder, Options }
 import ./drawn { add_links, draw_bits, draw_folder }
 import ./helpers { file_of, headings, packed }
-import ./model_check { check_report, expect_report, write_folder }
+import ./model_check { check_report, expect_report, folder_of, write_folders }
 
 test "a link to a file beside it doesn't make the same data better" with scenarios {
   with_tool(() => {
@@ -29,11 +29,10 @@ test "more names for a folder's files never change the report" (seed: u64) with 
   baseline = draw_folder(edit rng, [1, 2, 7], centers)
   canary = draw_folder(edit rng, [1, 2, 7], centers)
   with_tool(() => {
-    write_folder("old", baseline)
-    write_folder("new", canary)
+    write_folders(baseline, canary)
     add_links(edit rng, "old")
     add_links(edit rng, "new")
-    expect_report(baseline, canary, 1 + rng.below(4))
+    expect_report(baseline, canary, Options { min_records: 1 + rng.below(4) })
   })
 }
 
@@ -44,14 +43,15 @@ test "copies count apart, and a file that's in both folders counts once in each"
 
     file_details.make_hard_link("old/a.snap", "new/a.snap")
     file_details.make_hard_link("old/a.snap", "new/b.snap")
-    expect_report(Folder { rows: [row, row] }, Folder { rows: [row, row] })
+    two_files = Folder { files: [[row], [row]] }
+    expect_report(two_files, two_files)
   })
 }
 
 test "each group's skipped records and ignored files are counted apart" with scenarios {
   unknown = Row { id: 7, bits: [0xffff; 4] }
   check_report(
-    Folder { rows: List.filled(each(0, 2), unknown), ignored_count: each(0, 3) },
-    Folder { rows: List.filled(each(0, 1), unknown), ignored_count: each(0, 4) },
+    folder_of(List.filled(each(0, 2), unknown), ignored_count: each(0, 3)),
+    folder_of(List.filled(each(0, 1), unknown), ignored_count: each(0, 4)),
   )
 }

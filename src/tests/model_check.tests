@@ -2,56 +2,43 @@
 import server/scenarios { run_command, write_file }
 import ../main { with_tool }
 import ../model { Row }
-import ../model_report { Folder, Limit }
+import ../model_report { Folder, Options }
 import ./helpers { file_of, packed }
 
-pub fn check_report(baseline: Folder, canary: Folder, min_records: Int? = none) {
-  with_tool(() => {
-    write_folder("old", baseline)
-    write_folder("new", canary)
-    expect_report(baseline, canary, min_records)
-  })
+// Deals the rows out among three files.
+pub fn folder_of(rows: [Row], ignored_count: Int = 0) -> Folder {
+  files = List.filled_by(3, part => copy rows[rows.size * part / 3..rows.size * (part + 1) / 3])
+  Folder { files, ignored_count }
 }
 
-// Compares the folders as they are on the disk, which should come to these records.
-pub fn expect_report(
-  baseline: Folder,
-  canary: Folder,
-  min_records: Int? = none,
-  limits: List<Limit>? = none,
-  warm_up: Int? = none,
-) {
-  var options = if min_records is some(count) { "--min-records {count}" } else { "" }
-  if limits is some(all) {
-    write_file("limits.txt", all.map(it => it.line()).join(""))
-    options.add(" --tolerances limits.txt")
+pub fn write_folders(baseline: Folder, canary: Folder) {
+  for (name, folder) in [("old", baseline), ("new", canary)] {
+    for i, rows in folder.files { write_file("{name}/{i}.snap", file_of(rows)) }
+    for i in 0..folder.ignored_count { write_file("{name}/{i}.snap.old", packed("api 1 1 1 1")) }
+  }
+}
+
+// Compares the folders as they are on the disk, which should come to these.
+pub fn expect_report(baseline: Folder, canary: Folder, options: Options = Options {}) {
+  var command = "compare"
+  if options.min_records is some(count) { command.add(" --min-records {count}") }
+  if options.limits is some(limits) {
+    write_file("limits.txt", limits.map(it => it.line()).join(""))
+    command.add(" --tolerances limits.txt")
   }
 
-  if warm_up is some(length) { options.add(" --warm-up {length}") }
+  if options.warm_up is some(length) { command.add(" --warm-up {length}") }
 
-  result = run_command("compare {options} old new")
-  (before, after) = (without_warm_up(baseline, warm_up), without_warm_up(canary, warm_up))
-  expected = model_report.report(before, after, min_records else 1, limits)
+  result = run_command("{command} old new")
+  expected = model_report.report(baseline, canary, options)
   expect result.stdout.lines().map(line => line.words().list().join(" ")) == expected.lines
   expect result.exit_code == expected.exit_code and result.stderr == ""
 }
 
-// Writes those files, and puts the ignored ones beside them.
-pub fn write_folder(name: Str, folder: Folder) {
-  for part, rows in files_of(folder) { write_file("{name}/{part}.snap", file_of(rows)) }
-  for i in 0..folder.ignored_count { write_file("{name}/{i}.snap.old", packed("api 1 1 1 1")) }
-}
-
-// Deals the records out among three files.
-fn files_of(folder: Folder) -> List<List<Row>> {
-  size = folder.rows.size
-  List.filled_by(3, part => copy folder.rows[size * part / 3..size * (part + 1) / 3])
-}
-
-// Takes the warm-up out of each of the folder's files.
-fn without_warm_up(folder: Folder, warm_up: Int?) -> Folder {
-  length = warm_up else return folder
-  rows = files_of(folder).flat_map(file => model.remaining(file, length))
-  written_ids = folder.rows.map(row => row.id)
-  Folder { ..folder, rows, left_out_count: folder.rows.size - rows.size, written_ids }
+// Writes the folders to a new machine, and compares them there.
+pub fn check_report(baseline: Folder, canary: Folder, options: Options = Options {}) {
+  with_tool(() => {
+    write_folders(baseline, canary)
+    expect_report(baseline, canary, options)
+  })
 }

@@ -2,9 +2,10 @@
 import random
 import server/scenarios { run_command }
 import ../main { with_tool }
+import ../model_report { Options }
 import ./drawn { draw_bits, draw_folder, draw_limits }
 import ./helpers { compare_files, packed, printed_report, refusal, steady_api }
-import ./model_check { expect_report, write_folder }
+import ./model_check { expect_report, write_folders }
 
 test "a change within its tolerance passes, and the table shows the tolerance" with scenarios {
   with_tool(() => {
@@ -198,10 +199,10 @@ test "the whole report matches the model's, with drawn tolerances" (seed: u64) w
   moved = centers.map(bits => bits + rng.below(3) - 1)
   (baseline, canary) = (draw_folder(edit rng, ids, centers), draw_folder(edit rng, ids, moved))
   with_tool(() => {
-    write_folder("old", baseline)
-    write_folder("new", canary)
+    write_folders(baseline, canary)
     for _ in 0..3 {
-      expect_report(baseline, canary, 1 + rng.below(2), draw_limits(edit rng, centers))
+      options = Options { min_records: 1 + rng.below(2), limits: draw_limits(edit rng, centers) }
+      expect_report(baseline, canary, options)
     }
   })
 }

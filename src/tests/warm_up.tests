@@ -3,13 +3,13 @@ import random { Rng }
 import server/scenarios { run_command, write_file }
 import ../main { with_tool }
 import ../model { Row }
-import ../model_report { Limit }
+import ../model_report { Limit, Options }
 import ./drawn { add_links, draw_bits, draw_folder, draw_limits }
 import ./helpers {
   cold_api, cold_login, compare_files, file_of, headings, packed, printed_report, steady_api,
   steady_login, too_few_machines, without_details, write_groups, write_machines,
 }
-import ./model_check { expect_report, write_folder }
+import ./model_check { expect_report, write_folders }
 
 test "each file has its own warm-up, and an infinity in one raises no doubt" with scenarios {
   with_tool(() => {
@@ -251,12 +251,11 @@ test "the whole report matches the model's, with a drawn warm-up and links" (see
   (baseline, canary) = (draw_folder(edit rng, ids, centers), draw_folder(edit rng, ids, centers))
   limits: List<Limit>? = if rng.below(2) == 0 { none } else { draw_limits(edit rng, centers) }
   with_tool(() => {
-    write_folder("old", baseline)
-    write_folder("new", canary)
+    write_folders(baseline, canary)
     add_links(edit rng, "old")
     add_links(edit rng, "new")
     for warm_up in 0..4 {
-      expect_report(baseline, canary, 1 + rng.below(3), limits, warm_up)
+      expect_report(baseline, canary, Options { min_records: 1 + rng.below(3), limits, warm_up })
     }
   })
 }
@@ -326,7 +325,7 @@ test "a warm-up, however slow, only shows if it took all of a metric" (seed: u64
   with_tool(() => {
     var all_rows = List<Row>(), kept_rows = List<Row>()
     for machine in 0..6 {
-      rows = draw_folder(edit rng, [2, 2, 3, 7], centers).rows
+      rows = draw_folder(edit rng, [2, 2, 3, 7], centers).written()
       all_rows.extend(rows)
       kept_rows.extend(model.remaining(rows, length))
       for (folder, written) in [

@@ -2,6 +2,7 @@
 import cli
 import io
 import system
+import ./comparison { Comparison, MinRecords, Outcome }
 import ./group
 import ./lines
 import ./listing { Listing }
@@ -23,7 +24,7 @@ type Command =
 data Pack { file: cli.File? }
 
 data Compare {
-  min_records: report.MinRecords = 1,  // how many records of a metric each group needs to pass
+  min_records: MinRecords = 1,  // how many records of a metric each group needs to pass
   tolerances: cli.File?,  // how much change to accept, in lines such as `api tail 10% + 1.5`
   warm_up: RecordCount?,  // how many records of each metric to leave out at the start of each file
 }
@@ -104,7 +105,7 @@ fn wait_for_newline(edit input: io.Reader) -> Bool {
 fn compare(
   baseline_folder: Path,
   canary_folder: Path,
-  min_records: report.MinRecords,
+  min_records: MinRecords,
   tolerances: Tolerances,
   warm_up_length: Size?,
 ) -> u8 {
@@ -121,13 +122,13 @@ fn compare(
           and Listing.confirm(baseline.listing, baseline_folder) returned _
           and Listing.confirm(canary.listing, canary_folder) returned _
           and output
-            == report.text(
+            == report.text(Comparison {
               baseline,
               canary,
               min_records,
               tolerances,
-              warm_up_length is not none,
-            ).bytes
+              warm_up_length,
+            }).bytes
       }
     }
   }
@@ -137,7 +138,14 @@ fn compare(
       any group.read_folder(second, _) returned canary {
         first == baseline_folder
           and second == canary_folder
-          and result == report.outcome(baseline, canary, min_records, tolerances).exit_code
+          and result
+            == Comparison {
+              baseline,
+              canary,
+              min_records,
+              tolerances,
+              warm_up_length,
+            }.outcome().exit_code
       }
     }
   }
@@ -146,10 +154,9 @@ fn compare(
   canary = group.read_folder(canary_folder, warm_up_length else 0)
   baseline.listing.confirm(baseline_folder)
   canary.listing.confirm(canary_folder)
-  io.write_stdout(
-    report.text(baseline, canary, min_records, tolerances, warm_up_length is not none)
-  )
-  report.outcome(baseline, canary, min_records, tolerances).exit_code
+  compared = Comparison { baseline, canary, min_records, tolerances, warm_up_length }
+  io.write_stdout(report.text(compared))
+  compared.outcome().exit_code
 }
 
 fn suggest(folder: Path, warm_up_length: Size) -> u8 {
@@ -178,7 +185,7 @@ fn suggest(folder: Path, warm_up_length: Size) -> u8 {
     io.print_error("records skipped for an unknown metric id: {skipped.with_commas()}")
   }
 
-  if found.is_complete { 0 } else { report.Outcome.missing_evidence.exit_code }
+  if found.is_complete { 0 } else { Outcome.missing_evidence.exit_code }
 }
 
 fn run(command: Command) -> u8 {

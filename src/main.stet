@@ -4,9 +4,8 @@ import io
 import system
 import ./comparison { Comparison, MinRecords, Outcome }
 import ./group
-import ./lines
 import ./listing { Listing }
-import ./record
+import ./pack
 import ./report
 import ./suggestion { Spreads }
 import ./tolerances { Tolerances }
@@ -59,48 +58,6 @@ Compare is cli.Cli {
 Suggest is cli.Cli { warm_up as "--warm-up N" }
 
 const exit_trouble = 2
-
-type BadLine { number: Int, problem: lines.Problem }
-
-BadLine is Shown {
-  fn text(self) -> Text { "line {@number}: {@problem}" }
-}
-
-fn pack(file: cli.File?) -> u8 {
-  var input = io.reader_or_stdin(file?.path())
-  var output = copy record.header.bytes, number = 0
-  loop {
-    // An agent sends a line each second, so what's packed is written before waiting for more.
-    var has_newline = input.buffered().has('\n')
-    if not has_newline {
-      io.write_stdout(output)
-      output.clear()
-      has_newline = wait_for_newline(edit input)
-    }
-
-    line = input.read_line() else return 0
-    number += 1
-    if line.trim().is_empty() { continue }
-    if not has_newline { fail BadLine { number, problem: :no_newline } }
-    packed = lines.parse(line) catch problem {
-      io.write_stdout(output)
-      fail BadLine { number, problem }
-    }
-
-    output.extend(packed.encode())
-  }
-}
-
-// Returns false if the input ends first, which `read_line` doesn't tell apart from a newline.
-fn wait_for_newline(edit input: io.Reader) -> Bool {
-  var searched = 0
-  while not input.buffered()[searched..].has('\n') {
-    searched = input.buffered().size
-    if input.fill(searched + 1) == searched { return false }
-  }
-
-  true
-}
 
 fn compare(
   baseline_folder: Path,
@@ -190,7 +147,11 @@ fn suggest(folder: Path, warm_up_length: Size) -> u8 {
 
 fn run(command: Command) -> u8 {
   match command {
-    :pack(options) => pack(options.file)
+    :pack(options) => {
+      var input = io.reader_or_stdin(options.file?.path())
+      pack.write_records(edit input)
+      0
+    }
     :compare(baseline, canary, options) => {
       accepted = if options.tolerances is some(file) {
         tolerances.read_file(file.path())

@@ -19,11 +19,7 @@ pub data Comparison {
   warm_up_length: Size?,
 }
 
-pub table Outcome  | exit_code: u8 {
-  none_worse       | 0
-  some_worse       | 1
-  missing_evidence | 3
-}
+pub type Outcome = none_worse | some_worse | missing_evidence
 
 pub fn Comparison.outcome(self) -> Outcome {
   claim (result is :some_worse) == any metric: Metric {

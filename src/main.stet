@@ -57,7 +57,16 @@ Compare is cli.Cli {
 
 Suggest is cli.Cli { warm_up as "--warm-up N" }
 
-const exit_trouble = 2
+const exit_success: u8 = 0
+const exit_worse: u8 = 1
+const exit_trouble: u8 = 2  // `cli.report` gives this too, for a wrong command line.
+const exit_missing_evidence: u8 = 3
+
+table exit_code(outcome: Outcome) -> u8 {
+  :none_worse       => exit_success
+  :some_worse       => exit_worse
+  :missing_evidence => exit_missing_evidence
+}
 
 fn compare(
   baseline_folder: Path,
@@ -95,14 +104,9 @@ fn compare(
       any group.read_folder(second, _) returned canary {
         first == baseline_folder
           and second == canary_folder
-          and result
-            == Comparison {
-              baseline,
-              canary,
-              min_records,
-              tolerances,
-              warm_up_length,
-            }.outcome().exit_code
+          and result == exit_code(
+            Comparison { baseline, canary, min_records, tolerances, warm_up_length }.outcome()
+          )
       }
     }
   }
@@ -113,7 +117,7 @@ fn compare(
   canary.listing.confirm(canary_folder)
   compared = Comparison { baseline, canary, min_records, tolerances, warm_up_length }
   io.write_stdout(report.text(compared))
-  compared.outcome().exit_code
+  exit_code(compared.outcome())
 }
 
 fn suggest(folder: Path, warm_up_length: Size) -> u8 {
@@ -139,10 +143,10 @@ fn suggest(folder: Path, warm_up_length: Size) -> u8 {
   // The file has no line for this count, and a skipped record mustn't go unnoticed.
   skipped = machines.tally.unknown_count
   if skipped > 0 {
-    io.print_error("records skipped for an unknown metric id: {skipped.with_commas()}")
+    io.print_error("{report.skipped_label}: {skipped.with_commas()}")
   }
 
-  if found.is_complete { 0 } else { Outcome.missing_evidence.exit_code }
+  if found.is_complete { exit_success } else { exit_missing_evidence }
 }
 
 fn run(command: Command) -> u8 {
@@ -150,7 +154,7 @@ fn run(command: Command) -> u8 {
     :pack(options) => {
       var input = io.reader_or_stdin(options.file?.path())
       pack.write_records(edit input)
-      0
+      exit_success
     }
     :compare(baseline, canary, options) => {
       accepted = if options.tolerances is some(file) {

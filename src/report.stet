@@ -33,8 +33,10 @@ pub fn text(compared: Comparison) -> Text {
   output
 }
 
+pub const skipped_label = "records skipped for an unknown metric id"
+
 fn skipped_line(baseline: Int, canary: Int) -> Text {
-  "records skipped for an unknown metric id: {counts(baseline, canary)}\n"
+  "{skipped_label}: {counts(baseline, canary)}\n"
 }
 
 fn ignored_line(baseline: Int, canary: Int) -> Text {

@@ -6,6 +6,7 @@ import ./rounding
 import ./tolerances { Tolerance, Tolerances }
 import ./truth { Truth }
 import ./verdict { Verdict }
+import ./warm_up { WarmUpLength }
 
 // How many records of a metric each group needs.
 pub type MinRecords = Int where it >= 1, "has to be a whole number from 1 up"
@@ -16,7 +17,7 @@ pub data Comparison {
   canary: Group,
   min_records: MinRecords,
   tolerances: Tolerances,
-  warm_up_length: Size?,
+  warm_up: WarmUpLength?,
 }
 
 pub type Outcome = none_worse | some_worse | missing_evidence

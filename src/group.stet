@@ -6,7 +6,9 @@ import ./listing { FileId, Listing, extension }
 import ./metrics { Metric }
 import ./record
 import ./tally { Tally }
-import ./warm_up { WarmUp, count_that_remains, record_count, remaining, remaining_joins }
+import ./warm_up {
+  WarmUp, WarmUpLength, count_that_remains, record_count, remaining, remaining_joins,
+}
 
 // `ignored_count` is how many of the folder's entries aren't named as record files, and
 // `left_out_count` is how many records aren't in the tally because they came from a warm-up.
@@ -31,27 +33,27 @@ BadFile is Shown {
   fn text(self) -> Text { "{@name}: byte {@offset}: {@problem}" }
 }
 
-// Leaves out the first `warm_up_length` records of each metric in each file.
-pub fn read_folder(folder: Path, warm_up_length: Size) -> Group {
+// Leaves out any warm-up from each file.
+pub fn read_folder(folder: Path, warm_up: WarmUpLength?) -> Group {
   claim if succeeds {
     any read_machines<()>(listed, length, _, _) returned found {
-      listed == folder and length == warm_up_length and identical(result, found.0)
+      listed == folder and length == warm_up and identical(result, found.0)
     }
   }
 
-  read_machines(folder, warm_up_length, (), (edit _, _) => {}).0
+  read_machines(folder, warm_up, (), (edit _, _) => {}).0
 }
 
 // Also adds each file's own records to `initial`, once however many names the file has.
 pub fn read_machines<S: Owned>(
   folder: Path,
-  warm_up_length: Size,
+  warm_up: WarmUpLength?,
   take initial: S,
   add: concurrent fn(edit S, Tally),
 ) -> (Group, S) {
   // One file that's refused is enough to refuse the folder, and only the other names are ignored.
   claim if succeeds { read_file never failed }
-  claim before read_file(_, length) { length == warm_up_length }
+  claim before read_file(_, length) { length == warm_up }
   claim if succeeds {
     any io.list_names(listed) returned names {
       listed == folder
@@ -66,7 +68,7 @@ pub fn read_machines<S: Owned>(
     files,
     :in_order,
     (DistinctFiles {}, initial, List<FileId>()),
-    name => read_file("{folder}/{name}", warm_up_length),
+    name => read_file("{folder}/{name}", warm_up),
     (edit sum, file) => {
       if sum.0.add(file) { add(edit sum.1, file.tally) }
       sum.2.push(file.id)
@@ -128,7 +130,9 @@ pub proof fn appending_hides_no_cut(cut: [u8], appended: [u8]) {
   prove record.is_cut_at(cut + appended, cut.size)
 }
 
-fn read_file(path: Path, warm_up_length: Size) -> FileTally {
+fn read_file(path: Path, length: WarmUpLength?) -> FileTally {
+  spec warm_up_length = length?.records else 0
+
   // Unless it can't be read, a file is refused exactly when it's damaged, and otherwise each of its
   // entries is either added once or counted as left out. That's if nothing changes it meanwhile.
   claim never uses files except [files.read]
@@ -154,7 +158,7 @@ fn read_file(path: Path, warm_up_length: Size) -> FileTally {
   // The id comes from the open file, since a link can be pointed elsewhere at any moment.
   file = io.open(path)
   id = FileId.of(file)
-  var input = file.reader(), total = Tally.new(), warm_up = WarmUp.new(warm_up_length)
+  var input = file.reader(), total = Tally.new(), warm_up = WarmUp.new(length?.records else 0)
   _ = input.fill(record.size)
   if not input.buffered().starts_with(record.header) {
     fail BadFile { name: input.name, offset: 0, problem: "expected the header CANARY v1" }

@@ -9,6 +9,7 @@ import ./pack
 import ./report
 import ./suggestion { Spreads }
 import ./tolerances { Tolerances }
+import ./warm_up { WarmUpLength }
 
 // Packs per-second metric summaries into 16-bit records, and compares canary against baseline.
 data Options { command: Command }
@@ -25,27 +26,11 @@ data Pack { file: cli.File? }
 data Compare {
   min_records: MinRecords = 1,  // how many records of a metric each group needs to pass
   tolerances: cli.File?,  // how much change to accept, in lines such as `api tail 10% + 1.5`
-  warm_up: RecordCount?,  // how many records of each metric to leave out at the start of each file
+  warm_up: WarmUpLength?,  // how many records of each metric to leave out at the start of each file
 }
 
 data Suggest {
-  warm_up: RecordCount?,  // how many records of each metric to leave out at the start of each file
-}
-
-// Any whole number from 0 up. One that's too large for a Size is more than any file has, and so is
-// the largest Size, which stands in for it.
-type RecordCount { value: Size }
-
-RecordCount is Shown {
-  fn text(self) -> Text { "{@value}" }
-}
-
-RecordCount is FromText {
-  misfit = "has to be a whole number from 0 up"
-
-  fn read(text: Str) -> RecordCount? {
-    RecordCount { value: try text.trim_prefix("+").parse_size_clamped() }
-  }
+  warm_up: WarmUpLength?,  // how many records of each metric to leave out at the start of each file
 }
 
 Options is cli.Cli { command as "COMMAND" }
@@ -73,12 +58,12 @@ fn compare(
   canary_folder: Path,
   min_records: MinRecords,
   tolerances: Tolerances,
-  warm_up_length: Size?,
+  warm_up: WarmUpLength?,
 ) -> u8 {
   // There's no report and no verdict unless both folders were read without an error, and then
   // confirmed. Confirming one before the other is read would miss a file that moves between them.
   claim never uses Stdout except [io.write_stdout]
-  claim before group.read_folder(_, length) { length == (warm_up_length else 0) }
+  claim before group.read_folder(_, length) { length == warm_up }
   claim before group.read_folder(_, _) { Listing.confirm never called }
   claim before io.write_stdout(output) {
     any group.read_folder(first, _) returned baseline {
@@ -88,13 +73,7 @@ fn compare(
           and Listing.confirm(baseline.listing, baseline_folder) returned _
           and Listing.confirm(canary.listing, canary_folder) returned _
           and output
-            == report.text(Comparison {
-              baseline,
-              canary,
-              min_records,
-              tolerances,
-              warm_up_length,
-            }).bytes
+            == report.text(Comparison { baseline, canary, min_records, tolerances, warm_up }).bytes
       }
     }
   }
@@ -105,37 +84,33 @@ fn compare(
         first == baseline_folder
           and second == canary_folder
           and result == exit_code(
-            Comparison { baseline, canary, min_records, tolerances, warm_up_length }.outcome()
+            Comparison { baseline, canary, min_records, tolerances, warm_up }.outcome()
           )
       }
     }
   }
 
-  baseline = group.read_folder(baseline_folder, warm_up_length else 0)
-  canary = group.read_folder(canary_folder, warm_up_length else 0)
+  baseline = group.read_folder(baseline_folder, warm_up)
+  canary = group.read_folder(canary_folder, warm_up)
   baseline.listing.confirm(baseline_folder)
   canary.listing.confirm(canary_folder)
-  compared = Comparison { baseline, canary, min_records, tolerances, warm_up_length }
+  compared = Comparison { baseline, canary, min_records, tolerances, warm_up }
   io.write_stdout(report.text(compared))
   exit_code(compared.outcome())
 }
 
-fn suggest(folder: Path, warm_up_length: Size) -> u8 {
+fn suggest(folder: Path, warm_up: WarmUpLength?) -> u8 {
   // Nothing is printed unless the folder was read without an error, and then confirmed.
   claim never uses Stdout except [io.write_stdout]
-  claim before group.read_machines<Spreads>(_, length, _, _) { length == warm_up_length }
+  claim before group.read_machines<Spreads>(_, length, _, _) { length == warm_up }
   claim before io.write_stdout(_) {
     any group.read_machines<Spreads>(_, _, _, _) returned answer {
       Listing.confirm(answer.0.listing, folder) returned _
     }
   }
 
-  (machines, spreads) = group.read_machines(
-    folder,
-    warm_up_length,
-    Spreads.new(),
-    (edit sum, machine) => sum.add(machine),
-  )
+  (machines, spreads) =
+    group.read_machines(folder, warm_up, Spreads.new(), (edit sum, machine) => sum.add(machine))
   machines.listing.confirm(folder)
   found = spreads.suggestion(machines)
   io.write_stdout(found.text)
@@ -163,9 +138,9 @@ fn run(command: Command) -> u8 {
         Tolerances.new()
       }
 
-      compare(baseline.path(), canary.path(), options.min_records, accepted, options.warm_up?.value)
+      compare(baseline.path(), canary.path(), options.min_records, accepted, options.warm_up)
     }
-    :suggest(folder, options) => suggest(folder.path(), options.warm_up?.value else 0)
+    :suggest(folder, options) => suggest(folder.path(), options.warm_up)
   }
 }
 

@@ -11,7 +11,7 @@ pub fn text(compared: Comparison) -> Text {
   claim result.contains(
     skipped_line(compared.baseline.tally.unknown_count, compared.canary.tally.unknown_count)
   )
-  claim if compared.warm_up_length is not none {
+  claim if compared.warm_up is not none {
     result.ends_with(
       left_out_line(compared.baseline.left_out_count, compared.canary.left_out_count)
     )
@@ -26,7 +26,7 @@ pub fn text(compared: Comparison) -> Text {
     output.add(ignored_line(baseline.ignored_count, canary.ignored_count))
   }
 
-  if compared.warm_up_length is not none {
+  if compared.warm_up is not none {
     output.add(left_out_line(baseline.left_out_count, canary.left_out_count))
   }
 

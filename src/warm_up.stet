@@ -2,6 +2,23 @@
 import ./metrics { Metric }
 import ./record { Entry }
 
+// How many records of each metric to leave out, which can be any whole number from 0 up. One that's
+// too large for a Size is more than any file has, and so is the largest Size, which stands in for
+// it.
+pub data WarmUpLength { records: Size }
+
+pub WarmUpLength is Shown {
+  fn text(self) -> Text { "{@records}" }
+}
+
+pub WarmUpLength is FromText {
+  misfit = "has to be a whole number from 0 up"
+
+  fn read(text: Str) -> WarmUpLength? {
+    WarmUpLength { records: try text.trim_prefix("+").parse_size_clamped() }
+  }
+}
+
 pub spec fn record_count(found: [Entry], metric: Metric) -> Int {
   found.count(entry => entry is :known(it) and it.metric == metric)
 }

@@ -24,13 +24,13 @@ pub type Outcome = none_worse | some_worse | missing_evidence
 
 pub fn Comparison.outcome(self) -> Outcome {
   claim (result is :some_worse) == any metric: Metric {
-    verdict.of_metric(metric, @baseline.tally, @canary.tally, @tolerances) is :worse
+    verdict.of_metric(metric, @baseline.records.tally, @canary.records.tally, @tolerances) is :worse
   }
 
   // It passes exactly when nothing is worse, there are some records, and no evidence is missing.
   claim (result is :none_worse)
     == (result is not :some_worse
-      and (any metric: Metric { @baseline.tally.totals(metric).count() > 0 })
+      and (any metric: Metric { @baseline.records.tally.totals(metric).count() > 0 })
       and every metric: Metric { @lacks_nothing(metric) })
 
   if Metric.all.any(it => @verdict(it) is :worse) { return :some_worse }
@@ -42,15 +42,16 @@ pub fn Comparison.outcome(self) -> Outcome {
 }
 
 pub fn Comparison.verdict(self, metric: Metric) -> Verdict {
-  verdict.of_metric(metric, @baseline.tally, @canary.tally, @tolerances)
+  verdict.of_metric(metric, @baseline.records.tally, @canary.records.tally, @tolerances)
 }
 
 // Which groups have records of a metric, once any warm-up is left out.
 pub type Presence = never_reported | all_left_out | only_in_baseline | only_in_canary | in_both
 
 pub fn Comparison.presence(self, metric: Metric) -> Presence {
-  match (@baseline.tally.totals(metric).count(), @canary.tally.totals(metric).count()) {
-    (0, 0) if @baseline.reports(metric) or @canary.reports(metric) => :all_left_out
+  (baseline, canary) = (@baseline.records, @canary.records)
+  match (baseline.tally.totals(metric).count(), canary.tally.totals(metric).count()) {
+    (0, 0) if baseline.reports(metric) or canary.reports(metric) => :all_left_out
     (0, 0) => :never_reported
     (_, 0) => :only_in_baseline
     (0, _) => :only_in_canary
@@ -63,7 +64,7 @@ pub type Shortfall = too_few_records | in_doubt(Measure, verdict.Doubt)
 
 pub fn Comparison.shortfalls(self, metric: Metric) -> List<Shortfall> {
   var found = List<Shortfall>()
-  (baseline, canary) = (@baseline.tally, @canary.tally)
+  (baseline, canary) = (@baseline.records.tally, @canary.records.tally)
   if min(baseline.totals(metric).count(), canary.totals(metric).count()) < @min_records {
     found.push(:too_few_records)
   }
@@ -92,20 +93,20 @@ fn Comparison.has_evidence(self, metric: Metric) -> Bool {
 // If either group has records of the metric, even left-out ones, both have as many left as were
 // asked for. And no measure is in doubt.
 spec fn Comparison.lacks_nothing(self, metric: Metric) -> Bool {
-  (baseline, canary) = (@baseline.tally, @canary.tally)
-  (before, after) = (baseline.totals(metric).count(), canary.totals(metric).count())
-  is_left_out = @baseline.left_out_metrics.has(metric) or @canary.left_out_metrics.has(metric)
+  (baseline, canary) = (@baseline.records, @canary.records)
+  (before, after) = (baseline.tally.totals(metric).count(), canary.tally.totals(metric).count())
+  is_left_out = baseline.left_out_metrics.has(metric) or canary.left_out_metrics.has(metric)
   (if before > 0 or after > 0 or is_left_out { before >= @min_records and after >= @min_records })
     and every measure: Measure {
       tolerance = @tolerances.get(metric, measure)
-      verdict.doubt_from_records(metric, measure, baseline, canary, tolerance) is none
+      verdict.doubt_from_records(metric, measure, baseline.tally, canary.tally, tolerance) is none
     }
 }
 
 // In a canary that passes, a measure that surely regressed, or that overflowed and so may have,
 // lost less than its allowance for all the true values.
 pub proof fn a_pass_hides_no_regression(compared: Comparison, metric: Metric, measure: Measure) {
-  spec (baseline, canary) = (compared.baseline.tally, compared.canary.tally)
+  spec (baseline, canary) = (compared.baseline.records.tally, compared.canary.records.tally)
   spec tolerance = compared.tolerances.get(metric, measure)
 
   require compared.outcome() is :none_worse
@@ -118,7 +119,7 @@ pub proof fn a_pass_hides_no_regression(compared: Comparison, metric: Metric, me
 
 // No tolerances pass a canary whose error rate surely rose, and may have gone from 0 to 1.
 pub proof fn total_failure_never_passes(compared: Comparison, metric: Metric, x: Truth, y: Truth) {
-  spec (baseline, canary) = (compared.baseline.tally, compared.canary.tally)
+  spec (baseline, canary) = (compared.baseline.records.tally, compared.canary.records.tally)
 
   require verdict.is_sure(:loss_is_more, metric, :error_rate, baseline, canary, Tolerance.zero())
   require x.rounds_to(record.column(baseline.entries, metric, Int(Measure.error_rate)), true)
@@ -139,7 +140,7 @@ pub proof fn raising_never_fails_a_pass(compared: Comparison, higher: Tolerances
 
   claim Comparison { ..compared, tolerances: higher }.outcome() is :none_worse
 
-  spec (baseline, canary) = (compared.baseline.tally, compared.canary.tally)
+  spec (baseline, canary) = (compared.baseline.records.tally, compared.canary.records.tally)
   prove every metric: Metric, measure: Measure {
     raised = higher.get(metric, measure)
     not verdict.is_sure(:loss_is_more, metric, measure, baseline, canary, raised)

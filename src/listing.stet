@@ -24,8 +24,9 @@ pub fn FileId.of(file: io.File) -> FileId {
   FileId { device: stat.device, inode: stat.inode, created }
 }
 
-// A folder's record files, and the file that each name led to when it was read.
-pub data Listing { names: List<Text>, ids: List<FileId> }
+// A folder's record files, and the file that each name led to when it was read. `ignored_count`
+// is how many of the folder's entries aren't named as record files.
+pub data Listing { names: List<Text>, ids: List<FileId>, ignored_count: Int }
 
 pub type Changed { folder: Text }
 

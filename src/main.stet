@@ -7,7 +7,7 @@ import ./group
 import ./listing { Listing }
 import ./pack
 import ./report
-import ./suggestion { Spreads }
+import ./suggestion { Fleet }
 import ./tolerances { Tolerances }
 import ./warm_up { WarmUpLength }
 
@@ -102,21 +102,21 @@ fn compare(
 fn suggest(folder: Path, warm_up: WarmUpLength?) -> u8 {
   // Nothing is printed unless the folder was read without an error, and then confirmed.
   claim never uses Stdout except [io.write_stdout]
-  claim before group.read_machines<Spreads>(_, length, _, _) { length == warm_up }
+  claim before group.read_machines<Fleet>(_, length, _, _) { length == warm_up }
   claim before io.write_stdout(_) {
-    any group.read_machines<Spreads>(_, _, _, _) returned answer {
-      Listing.confirm(answer.0.listing, folder) returned _
+    any group.read_machines<Fleet>(_, _, _, _) returned answer {
+      Listing.confirm(answer.0, folder) returned _
     }
   }
 
-  (machines, spreads) =
-    group.read_machines(folder, warm_up, Spreads.new(), (edit sum, machine) => sum.add(machine))
-  machines.listing.confirm(folder)
-  found = spreads.suggestion(machines)
+  (listed, fleet) =
+    group.read_machines(folder, warm_up, Fleet.new(), (edit sum, machine) => sum.add(machine))
+  listed.confirm(folder)
+  found = fleet.suggestion()
   io.write_stdout(found.text)
 
   // The file has no line for this count, and a skipped record mustn't go unnoticed.
-  skipped = machines.tally.unknown_count
+  skipped = fleet.records.tally.unknown_count
   if skipped > 0 {
     io.print_error("{report.skipped_label}: {skipped.with_commas()}")
   }

@@ -8,26 +8,24 @@ import ./tolerances { Tolerances }
 import ./verdict
 
 pub fn text(compared: Comparison) -> Text {
-  claim result.contains(
-    skipped_line(compared.baseline.tally.unknown_count, compared.canary.tally.unknown_count)
-  )
+  spec before = compared.baseline.records
+  spec after = compared.canary.records
+  claim result.contains(skipped_line(before.tally.unknown_count, after.tally.unknown_count))
   claim if compared.warm_up is not none {
-    result.ends_with(
-      left_out_line(compared.baseline.left_out_count, compared.canary.left_out_count)
-    )
+    result.ends_with(left_out_line(before.left_out_count, after.left_out_count))
   }
 
   var output = ""
   for metric in Metric.all { output.add(section(compared, metric)) }
 
   (baseline, canary) = (compared.baseline, compared.canary)
-  output.add(skipped_line(baseline.tally.unknown_count, canary.tally.unknown_count))
-  if baseline.ignored_count > 0 or canary.ignored_count > 0 {
-    output.add(ignored_line(baseline.ignored_count, canary.ignored_count))
+  output.add(skipped_line(baseline.records.tally.unknown_count, canary.records.tally.unknown_count))
+  if baseline.listing.ignored_count > 0 or canary.listing.ignored_count > 0 {
+    output.add(ignored_line(baseline.listing.ignored_count, canary.listing.ignored_count))
   }
 
   if compared.warm_up is not none {
-    output.add(left_out_line(baseline.left_out_count, canary.left_out_count))
+    output.add(left_out_line(baseline.records.left_out_count, canary.records.left_out_count))
   }
 
   output
@@ -49,7 +47,8 @@ fn left_out_line(baseline: Int, canary: Int) -> Text {
 
 // Returns a metric's heading, and its details if both groups have records of it.
 fn section(compared: Comparison, metric: Metric) -> Text {
-  (before, after) = (compared.baseline.tally.totals(metric), compared.canary.tally.totals(metric))
+  before = compared.baseline.records.tally.totals(metric)
+  after = compared.canary.records.tally.totals(metric)
   presence = compared.presence(metric)
   records = match presence {
     :never_reported => "no records"

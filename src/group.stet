@@ -37,6 +37,7 @@ pub fn read_machines<S: Owned>(
   claim if succeeds {
     any io.list_names(listed) returned names {
       listed == folder
+        and result.0.folder == folder
         and read_file.calls.size == names.count(name => name.ends_with(extension))
         and result.0.ignored_count == names.count(name => not name.ends_with(extension))
     }
@@ -55,7 +56,7 @@ pub fn read_machines<S: Owned>(
     },
   )
 
-  (Listing { names: files, ids, ignored_count: names.size - files.size }, sum)
+  (Listing { folder, names: files, ids, ignored_count: names.size - files.size }, sum)
 }
 
 // `ids` has the file that each name so far led to, and `sum` has each of those files once.

@@ -26,7 +26,7 @@ pub fn FileId.of(file: io.File) -> FileId {
 
 // A folder's record files, and the file that each name led to when it was read. `ignored_count`
 // is how many of the folder's entries aren't named as record files.
-pub data Listing { names: List<Text>, ids: List<FileId>, ignored_count: Int }
+pub data Listing { folder: Path, names: List<Text>, ids: List<FileId>, ignored_count: Int }
 
 pub type Changed { folder: Text }
 
@@ -43,15 +43,15 @@ const max_looks = 12
 //
 // A look takes time, so it only shows one moment if no name changed meanwhile. But the names that
 // are ignored may never stop changing, and then it has to be enough that many looks agree.
-pub fn Listing.confirm(self, folder: Path) {
+pub fn Listing.confirm(self) {
   for _ in 0..max_looks {
-    before = last_change(folder)
-    if record_files(io.list_names(folder)) != @names
-        or cores.map(@names, name => FileId.of(io.open("{folder}/{name}"))) != @ids {
-      fail Changed { folder: folder.display() }
+    before = last_change(@folder)
+    if record_files(io.list_names(@folder)) != @names
+        or cores.map(@names, name => FileId.of(io.open("{@folder}/{name}"))) != @ids {
+      fail Changed { folder: @folder.display() }
     }
 
-    if last_change(folder) == before { return }
+    if last_change(@folder) == before { return }
   }
 }
 

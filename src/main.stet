@@ -70,8 +70,10 @@ fn compare(
       any group.read_folder(second, _) returned canary {
         first == baseline_folder
           and second == canary_folder
-          and Listing.confirm(baseline.listing, baseline_folder) returned _
-          and Listing.confirm(canary.listing, canary_folder) returned _
+          and baseline.listing.folder == baseline_folder
+          and canary.listing.folder == canary_folder
+          and Listing.confirm(baseline.listing) returned _
+          and Listing.confirm(canary.listing) returned _
           and output
             == report.text(Comparison { baseline, canary, min_records, tolerances, warm_up }).bytes
       }
@@ -92,8 +94,8 @@ fn compare(
 
   baseline = group.read_folder(baseline_folder, warm_up)
   canary = group.read_folder(canary_folder, warm_up)
-  baseline.listing.confirm(baseline_folder)
-  canary.listing.confirm(canary_folder)
+  baseline.listing.confirm()
+  canary.listing.confirm()
   compared = Comparison { baseline, canary, min_records, tolerances, warm_up }
   io.write_stdout(report.text(compared))
   exit_code(compared.outcome())
@@ -105,13 +107,13 @@ fn suggest(folder: Path, warm_up: WarmUpLength?) -> u8 {
   claim before group.read_machines<Fleet>(_, length, _, _) { length == warm_up }
   claim before io.write_stdout(_) {
     any group.read_machines<Fleet>(_, _, _, _) returned answer {
-      Listing.confirm(answer.0, folder) returned _
+      answer.0.folder == folder and Listing.confirm(answer.0) returned _
     }
   }
 
   (listed, fleet) =
     group.read_machines(folder, warm_up, Fleet.new(), (edit sum, machine) => sum.add(machine))
-  listed.confirm(folder)
+  listed.confirm()
   found = fleet.suggestion()
   io.write_stdout(found.text)
 

@@ -1,9 +1,11 @@
 // Reads one machine's file of records.
+part proofs/record_file
+
 import io
 import system
 import ./listing { FileId }
 import ./metrics { Metric }
-import ./record
+import ./record { Entry }
 import ./tally { Tally }
 import ./warm_up {
   WarmUp, WarmUpLength, count_that_remains, record_count, remaining, remaining_joins,
@@ -100,52 +102,27 @@ pub fn read_file(path: Path, length: WarmUpLength?) -> RecordFile {
   while input.fill(2 * record.size) >= record.size {
     invariant input.name == path.display() and input.end == system.no_limit
     invariant input.position() % record.size == 0
-    invariant not warm_up.seen.any(entry => entry.is_damaged())
-    invariant warm_up.length == warm_up_length
-    invariant total.entries == remaining([], warm_up.seen, warm_up_length)
+    invariant warm_up.length == warm_up_length and has_what_remains(total, warm_up)
     invariant every contents: List<u8> {
-      if io.holds(path.display(), contents) {
-        contents.size >= 10
-          and contents[..10] == record.header.bytes
-          and input.position() <= contents.size
-          and warm_up.seen == record.entries(contents[..input.position()])
-          and every at in 0..input.position() { not record.is_cut_at(contents, at) }
-      }
+      if io.holds(path.display(), contents) { is_read_to(contents, input.position(), warm_up.seen) }
     }
 
-    // A header could start in the last entry and end in the next read, so that entry is held back.
-    checked_size = max(input.buffered().size - record.size, record.size)
-    size = (record.find_cut(input.buffered()) else checked_size) / record.size * record.size
+    size = uncut_size(input.buffered())
     prove every contents: List<u8> {
       if io.holds(path.display(), contents) {
-        (size > 0 or not is_intact(contents))
-          and every at in 0..input.position() + size { not record.is_cut_at(contents, at) }
+        can_read_on(contents, input.position(), warm_up.seen, input.buffered()[..size])
       }
     } by {
-      record.window_shows_cuts(contents, input.position(), input.buffered())
+      uncut_entries_come_next(contents, input.position(), warm_up.seen, input.buffered())
     }
 
     if size == 0 { break }  // The next entry is cut.
-
-    spec (from, to) = (input.position(), input.position() + size)
-    prove every contents: List<u8> {
-      if io.holds(path.display(), contents) {
-        to <= contents.size
-          and record.entries(contents[..to])
-            == warm_up.seen + record.entries(input.buffered()[..size])
-          and record.entries(contents)
-            == record.entries(contents[..to]) + record.entries(contents[to..])
-      }
-    } by {
-      prove contents[from..to] == input.buffered()[..size]
-      record.entries_split(contents, from, to)
-    }
 
     proof remaining_joins(
       [],
       warm_up.seen,
       record.entries(input.buffered()[..size]),
-      warm_up_length,
+      warm_up.length,
     )
     total.add_entries(input.buffered()[..size], edit warm_up) catch e {
       fail BadFile {
@@ -163,13 +140,26 @@ pub fn read_file(path: Path, length: WarmUpLength?) -> RecordFile {
     fail BadFile { name: input.name, offset: input.position(), problem: "an incomplete record" }
   }
 
-  prove every metric: Metric {
-    total.totals(metric).count() == max(record_count(warm_up.seen, metric) - warm_up_length, 0)
+  RecordFile { id, records: records_of(total, warm_up) }
+}
+
+// Returns the size of the whole entries at the start of `window` that are surely not cut. A header
+// could start in the last entry and end in the next read, so that entry is held back.
+fn uncut_size(window: [u8]) -> Int {
+  checked_size = max(window.size - record.size, record.size)
+  (record.find_cut(window) else checked_size) / record.size * record.size
+}
+
+fn records_of(take total: Tally, warm_up: WarmUp) -> Records {
+  proved require has_what_remains(total, warm_up)
+
+  claim every metric: Metric {
+    (result.tally.totals(metric).count() > 0 or result.left_out_metrics.has(metric))
+      == (record_count(warm_up.seen, metric) > 0)
   } by {
-    count_that_remains(warm_up.seen, warm_up_length, metric)
+    count_that_remains(warm_up.seen, warm_up.length, metric)
   }
 
   left_out_metrics = Set.of(warm_up.left_out_metrics())
-  records = Records { tally: total, left_out_count: warm_up.left_out_count, left_out_metrics }
-  RecordFile { id, records }
+  Records { tally: total, left_out_count: warm_up.left_out_count, left_out_metrics }
 }

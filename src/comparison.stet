@@ -115,6 +115,10 @@ pub proof fn a_pass_hides_no_regression(compared: Comparison, metric: Metric, me
     or record.column(canary.entries, metric, Int(measure)).has(rounding.overflow)
 
   claim verdict.is_sure(:loss_is_less, metric, measure, baseline, canary, tolerance)
+
+  // In a pass, the measure is neither worse nor in doubt, which leaves only that it's cleared.
+  prove not verdict.is_sure(:loss_is_more, metric, measure, baseline, canary, tolerance)
+  prove verdict.doubt_from_records(metric, measure, baseline, canary, tolerance) is none
 }
 
 // No tolerances pass a canary whose error rate surely rose, and may have gone from 0 to 1.

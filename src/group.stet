@@ -10,6 +10,7 @@ import ./warm_up { WarmUpLength }
 pub data Group { listing: Listing, records: Records }
 
 pub fn read_folder(folder: Path, warm_up: WarmUpLength?) -> Group {
+  claim if succeeds { result.listing.folder == folder }
   claim if succeeds {
     any read_machines<Records>(listed, length, _, _) returned found {
       listed == folder
@@ -31,13 +32,14 @@ pub fn read_machines<S: Owned>(
   take initial: S,
   add: concurrent fn(edit S, Records),
 ) -> (Listing, S) {
+  claim if succeeds { result.0.folder == folder }
+
   // One file that's refused is enough to refuse the folder, and only the other names are ignored.
   claim if succeeds { read_file never failed }
   claim before read_file(_, length) { length == warm_up }
   claim if succeeds {
     any io.list_names(listed) returned names {
       listed == folder
-        and result.0.folder == folder
         and read_file.calls.size == names.count(name => name.ends_with(extension))
         and result.0.ignored_count == names.count(name => not name.ends_with(extension))
     }

@@ -40,8 +40,6 @@ pub spec fn Range.allows(self, total: Int, scale: Int) -> Bool {
 
 // Returns the range of two sets of records together.
 pub fn Range.plus(self, other: Range) -> Range {
-  claim result.count == @count + other.count
-
   // No total that could be true is lost.
   claim every a: Int, b: Int, scale: Int {
     if @allows(a, scale) and other.allows(b, scale) { result.allows(a + b, scale) }

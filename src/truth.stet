@@ -33,7 +33,7 @@ pub spec fn is_positive(first: Int, x: Truth, second: Int, y: Truth, constant: I
 }
 
 // The ranges say that an inequality always holds exactly when it does for all the true values.
-pub proof fn ranges_decide(
+pub proof fn ranges_decide_inequality(
   first: Int,
   a: Range,
   second: Int,
@@ -96,5 +96,5 @@ pub proof fn allows_only_true_totals(
     truth.rounds_to(codes, is_fraction) and truth.numbers.sum() * scale == total * truth.scale
   }
 
-  spread_is_true(range, codes, total, scale, is_fraction)
+  truth_has_total(range, codes, total, scale, is_fraction)
 }

@@ -122,7 +122,7 @@ pub fn of_metric(
   for measure in Measure.all {
     (before, after) = (baseline.totals(metric).range(measure), canary.totals(metric).range(measure))
     tolerance = tolerances.get(metric, measure)
-    proof ranges_decide(metric, measure, baseline, canary, tolerance)
+    proof ranges_decide_findings(metric, measure, baseline, canary, tolerance)
     match of_measure(measure, before, after, tolerance) {
       :worse => return :worse
       :better => overall = :better
@@ -151,7 +151,7 @@ pub proof fn rounding_is_never_blamed(
     (baseline.totals(metric).range(measure), canary.totals(metric).range(measure))
   claim of_measure(measure, before, after, tolerance) is :indistinguishable
 
-  ranges_decide(metric, measure, baseline, canary, tolerance)
+  ranges_decide_findings(metric, measure, baseline, canary, tolerance)
   prove not Finding.loss_is_more.is_true_of(measure, tolerance, x, y)
   prove not Finding.gain_is_more.is_true_of(measure, tolerance, x, y)
 }
@@ -190,8 +190,8 @@ pub fn doubt(
 ) -> Doubt? {
   claim result == doubt_from_records(metric, measure, baseline, canary, tolerance)
 
-  proof ranges_decide(metric, measure, baseline, canary, tolerance)
-  proof ranges_decide(metric, measure, baseline, canary, Tolerance.zero())
+  proof ranges_decide_findings(metric, measure, baseline, canary, tolerance)
+  proof ranges_decide_findings(metric, measure, baseline, canary, Tolerance.zero())
   (before, after) = (baseline.totals(metric).range(measure), canary.totals(metric).range(measure))
   if of_measure(measure, before, after, tolerance) is :worse { return none }
   if Finding.loss_is_less.always_holds(measure, before, after, tolerance) { return none }

@@ -3,7 +3,7 @@ import ./rounding { Code }
 import ./warm_up { WarmUp }
 
 // Packs true values, a second at a time, and adds them up.
-fn totals(seconds: [[F64; 4]]) -> Tally {
+fn tally_of(seconds: [[F64; 4]]) -> Tally {
   var sum = tally.Tally.new(), warm_up = WarmUp.new(0)
   for values in seconds {
     var codes: [Code; 4] = [0; 4]
@@ -20,13 +20,13 @@ fn of_api(baseline: Tally, canary: Tally) -> Verdict {
 
 fn by_latency(baseline: [F64], canary: [F64]) -> Verdict {
   of_api(
-    totals(baseline.map(ms => [ms, 5000.0, 0.0, 100.0])),
-    totals(canary.map(ms => [ms, 5000.0, 0.0, 100.0])),
+    tally_of(baseline.map(ms => [ms, 5000.0, 0.0, 100.0])),
+    tally_of(canary.map(ms => [ms, 5000.0, 0.0, 100.0])),
   )
 }
 
 test "each measure has its direction" {
-  baseline = totals([[10.0, 50.0, 0.01, 100.0]])
+  baseline = tally_of([[10.0, 50.0, 0.01, 100.0]])
   expect of_api(baseline, baseline) == :indistinguishable
   for (values, verdict) in [
     ([11.0, 50.0, 0.01, 100.0], Verdict.worse),
@@ -34,13 +34,13 @@ test "each measure has its direction" {
     ([10.0, 50.0, 0.02, 100.0], Verdict.worse),
     ([10.0, 50.0, 0.01, 101.0], Verdict.better),
   ] {
-    expect of_api(baseline, totals([values])) == verdict
-    expect of_api(totals([values]), baseline) == if verdict is :worse { :better } else { :worse }
+    expect of_api(baseline, tally_of([values])) == verdict
+    expect of_api(tally_of([values]), baseline) == if verdict is :worse { :better } else { :worse }
   }
 }
 
 test "one regression outweighs three gains" {
-  expect of_api(totals([[10.0, 50.0, 0.01, 100.0]]), totals([[1.0, 5.0, 0.0, 99.0]])) == :worse
+  expect of_api(tally_of([[10.0, 50.0, 0.01, 100.0]]), tally_of([[1.0, 5.0, 0.0, 99.0]])) == :worse
 }
 
 test "single values differ exactly when they were stored differently" {
@@ -97,7 +97,7 @@ fn judged(measure: Measure, baseline: F64, canary: F64, tolerance: Str) -> Text 
   accepted.add_line("api {measure.word} {tolerance}")
   before[Int(measure)] = baseline
   after[Int(measure)] = canary
-  (a, b) = (totals([before]), totals([after]))
+  (a, b) = (tally_of([before]), tally_of([after]))
   found = of_metric(:api, a, b, accepted).name
   reason = doubt(:api, measure, a, b, accepted.get(:api, measure)) else return found
   "{found}, {reason.name}"

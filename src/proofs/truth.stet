@@ -43,7 +43,13 @@ spec fn placed(codes: [Code], room: Int, share: Int, whole: Int, is_fraction: Bo
 }
 
 // Returns true values that add up to `total / scale`.
-spec fn spread(range: Range, codes: [Code], total: Int, scale: Int, is_fraction: Bool) -> Truth {
+spec fn truth_with_total(
+  range: Range,
+  codes: [Code],
+  total: Int,
+  scale: Int,
+  is_fraction: Bool,
+) -> Truth {
   whole = codes.sum(code => width(code, total + 1, is_fraction)) * scale
   Truth {
     numbers: placed(codes, total + 1, total - range.low * scale, whole, is_fraction),
@@ -51,10 +57,10 @@ spec fn spread(range: Range, codes: [Code], total: Int, scale: Int, is_fraction:
   }
 }
 
-proof fn spread_is_true(range: Range, codes: [Code], total: Int, scale: Int, is_fraction: Bool) {
+proof fn truth_has_total(range: Range, codes: [Code], total: Int, scale: Int, is_fraction: Bool) {
   require range.is_range_of(codes, is_fraction), range.allows(total, scale), codes.size > 0
 
-  spec truth = spread(range, codes, total, scale, is_fraction)
+  spec truth = truth_with_total(range, codes, total, scale, is_fraction)
   claim truth.rounds_to(codes, is_fraction) and truth.numbers.sum() * scale == total * truth.scale
 
   spec room = total + 1
@@ -127,7 +133,7 @@ proof fn totals_agree(
 
 // The end at which `weight` times the total is least. A range with no top goes up by `room`.
 spec fn far_end(range: Range, weight: Int, room: Int) -> Int {
-  if range.end_for(weight) is some(end) { end + 0 } else { range.low + room }
+  if range.end_for(weight) is some(end) { end } else { range.low + room }
 }
 
 // Returns `scale` times a total that's at that end, or just inside it if the range leaves it out.
@@ -196,10 +202,10 @@ proof fn exception_is_true(
   spec (a_total, b_total) = (near_end(a, first, room, scale), near_end(b, second, room, scale))
   near_ends_break_it(first, a, second, b, constant, scale)
 
-  spec x = spread(a, a_codes, a_total, scale, is_fraction)
-  spec y = spread(b, b_codes, b_total, scale, is_fraction)
-  spread_is_true(a, a_codes, a_total, scale, is_fraction)
-  spread_is_true(b, b_codes, b_total, scale, is_fraction)
+  spec x = truth_with_total(a, a_codes, a_total, scale, is_fraction)
+  spec y = truth_with_total(b, b_codes, b_total, scale, is_fraction)
+  truth_has_total(a, a_codes, a_total, scale, is_fraction)
+  truth_has_total(b, b_codes, b_total, scale, is_fraction)
   same_sign(first, x, second, y, constant, a_total, b_total, scale)
 }
 

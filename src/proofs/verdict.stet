@@ -30,7 +30,7 @@ pub spec fn ranges_show(
   )
 }
 
-proof fn ranges_decide(
+proof fn ranges_decide_findings(
   metric: Metric,
   measure: Measure,
   baseline: Tally,
@@ -42,11 +42,11 @@ proof fn ranges_decide(
     ranges_show(finding, measure, a, b, tolerance)
       == is_sure(finding, metric, measure, baseline, canary, tolerance)
   } by {
-    ranges_decide_one(finding, metric, measure, baseline, canary, tolerance)
+    ranges_decide_one_finding(finding, metric, measure, baseline, canary, tolerance)
   }
 }
 
-proof fn ranges_decide_one(
+proof fn ranges_decide_one_finding(
   finding: Finding,
   metric: Metric,
   measure: Measure,
@@ -63,7 +63,16 @@ proof fn ranges_decide_one(
   spec (first, second) =
     (baseline_weight(finding, measure, tolerance), rise_weight(finding, measure))
   spec constant = constant_term(finding, tolerance)
-  truth.ranges_decide(first, a, second, b, constant, a_codes, b_codes, measure is :error_rate)
+  truth.ranges_decide_inequality(
+    first,
+    a,
+    second,
+    b,
+    constant,
+    a_codes,
+    b_codes,
+    measure is :error_rate,
+  )
   prove every x: Truth, y: Truth {
     truth.is_positive(first, x, second, y, constant) == finding.is_true_of(measure, tolerance, x, y)
   } by {

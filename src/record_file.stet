@@ -108,9 +108,10 @@ pub fn read_file(path: Path, length: WarmUpLength?) -> RecordFile {
     }
 
     size = uncut_size(input.buffered())
+    next = input.buffered()[..size]
     prove every contents: List<u8> {
       if io.holds(path.display(), contents) {
-        can_read_on(contents, input.position(), warm_up.seen, input.buffered()[..size])
+        can_read_on(contents, input.position(), warm_up.seen, next)
       }
     } by {
       uncut_entries_come_next(contents, input.position(), warm_up.seen, input.buffered())
@@ -118,13 +119,8 @@ pub fn read_file(path: Path, length: WarmUpLength?) -> RecordFile {
 
     if size == 0 { break }  // The next entry is cut.
 
-    proof remaining_joins(
-      [],
-      warm_up.seen,
-      record.entries(input.buffered()[..size]),
-      warm_up.length,
-    )
-    total.add_entries(input.buffered()[..size], edit warm_up) catch e {
+    proof remaining_joins([], warm_up.seen, record.entries(next), warm_up.length)
+    total.add_entries(next, edit warm_up) catch e {
       fail BadFile {
         name: input.name,
         offset: input.position() + e.offset,

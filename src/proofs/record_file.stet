@@ -35,7 +35,5 @@ proof fn uncut_entries_come_next(contents: [u8], position: Int, seen: [Entry], w
   claim can_read_on(contents, position, seen, window[..size])
 
   record.window_shows_cuts(contents, position, window)
-  prove every at in 0..position + size { not record.is_cut_at(contents, at) }
-  prove contents[position..position + size] == window[..size]
   record.entries_split(contents, position, position + size)
 }

@@ -16,7 +16,7 @@ import ./warm_up {
 pub data Records {
   tally: Tally = Tally.new(),
   left_out_count: Int = 0,
-  left_out_metrics: Set<Metric> = Set(),
+  left_out_metrics: List<Metric> = [],  // A Set for each file was slower.
 }
 
 pub fn Records.add(edit self, other: Records) {
@@ -29,7 +29,7 @@ pub fn Records.add(edit self, other: Records) {
 
   @tally.add(other.tally)
   @left_out_count += other.left_out_count
-  @left_out_metrics.add_all(other.left_out_metrics)
+  for metric in other.left_out_metrics { @left_out_metrics.push_unique(metric) }
 }
 
 // Whether there's a record of the metric, even one that was left out.
@@ -156,6 +156,6 @@ fn records_of(take total: Tally, warm_up: WarmUp) -> Records {
     count_that_remains(warm_up.seen, warm_up.length, metric)
   }
 
-  left_out_metrics = Set.of(warm_up.left_out_metrics())
+  left_out_metrics = warm_up.left_out_metrics()
   Records { tally: total, left_out_count: warm_up.left_out_count, left_out_metrics }
 }
